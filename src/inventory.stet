@@ -1,0 +1,84 @@
+// Where everything is, and how it got there. A thing's state is only ever read from the journal,
+// so nothing can move without leaving a trace.
+import ./house { Floor }
+import ./things { State, Thing }
+
+pub type Cause = house
+
+pub data Entry { day: Int, cause: Cause, thing: Thing, before: State, after: State }
+
+// Replays a journal to find a thing's state.
+pub spec fn state_after(journal: [Entry], thing: Thing) -> State {
+  last = journal.last() else return thing.first_state()
+  if last.thing == thing { last.after } else { state_after(journal[..journal.size - 1], thing) }
+}
+
+pub type Inventory {
+  pub readonly journal: List<Entry> = [],
+  latest: Map<Thing, Size> = Map(),  // The position of each thing's last entry.
+}
+  claim every _, at in @latest { at < @journal.size }
+
+  // Each thing is where the journal left it.
+  claim every thing: Thing {
+    state_in(@journal, @latest, thing) == state_after(@journal, thing)
+  }
+
+  // Each entry picks a thing up as the entries before it left it.
+  claim every at, entry in @journal { entry.before == state_after(@journal[..at], entry.thing) }
+
+fn state_in(journal: [Entry], latest: Map<Thing, Size>, thing: Thing) -> State {
+  if latest.get(thing) is some(at) { journal[at].after } else { thing.first_state() }
+}
+
+pub fn Inventory.new() -> Inventory {
+  claim result.journal.is_empty()
+
+  Inventory {}
+}
+
+pub fn Inventory.state(self, thing: Thing) -> State {
+  claim result == state_after(@journal, thing)
+
+  state_in(@journal, @latest, thing)
+}
+
+// This is the only way to change a thing.
+pub fn Inventory.record(edit self, day: Int, cause: Cause, thing: Thing, after: State) {
+  claim @journal
+    == old @journal + [Entry { day, cause, thing, before: (old self).state(thing), after }]
+
+  before = @state(thing)
+  @latest[thing] = @journal.size
+  @journal.push(Entry { day, cause, thing, before, after })
+}
+
+pub fn Inventory.things_on(self, floor: Floor) -> List<Thing> {
+  // A thing is listed for the floor that it's on, and so for no other.
+  claim every thing: Thing { result.has(thing) == (@state(thing).place == :on(floor)) }
+
+  Thing.all.filter(thing => @state(thing).place == :on(floor))
+}
+
+// Returns all that has happened to a thing, oldest first.
+pub fn Inventory.trace_of(self, thing: Thing) -> List<Entry> {
+  claim result == @journal.filter(entry => entry.thing == thing)
+
+  // The trace runs from where the thing began to where it is now, with no gaps.
+  claim if result.size > 0 { result[0].before == thing.first_state() }
+  claim every at in 1..result.size { result[at].before == result[at - 1].after }
+  claim @state(thing) == if result.last() is some(last) { last.after } else { thing.first_state() }
+
+  var steps = List<Entry>()
+  for at, entry in @journal {
+    invariant steps == @journal[..at].filter(each => each.thing == thing)
+    invariant state_after(@journal[..at], thing)
+      == if steps.last() is some(last) { last.after } else { thing.first_state() }
+    invariant if steps.size > 0 { steps[0].before == thing.first_state() }
+    invariant every step in 1..steps.size { steps[step].before == steps[step - 1].after }
+
+    if entry.thing == thing { steps.push(entry) }
+  }
+
+  steps
+}

@@ -1,0 +1,27 @@
+import ./things { Place }
+
+test "a thing that's moved leaves one floor and reaches another" {
+  var inventory = Inventory.new()
+  inventory.record(1, :house, :cat, State { place: :on(:lobby), condition: :wet })
+
+  expect inventory.things_on(:first) == []
+  expect inventory.things_on(:lobby) == [:bell, :fern, :cat]
+  expect inventory.trace_of(:cat).map(entry => entry.before.place) == [Place.on(:first)]
+  expect inventory.trace_of(:fern) == []
+}
+
+test "after any moves, each thing is on just the floor where it was last put" (
+  moves: List<(Thing, State)>,
+) {
+  var inventory = Inventory.new()
+  var places = Map.of(Thing.all, thing => (thing, thing.first_place))
+  for (thing, state) in moves {
+    inventory.record(1, :house, thing, state)
+    places[thing] = state.place
+  }
+
+  for thing, place in places {
+    floors = Floor.all.filter(floor => inventory.things_on(floor).has(thing))
+    expect floors == if place is :on(floor) { [floor] } else { [] }
+  }
+}
