@@ -13,3 +13,24 @@ pub table Floor | title: Str {
 pub fn Floor.location(self) -> Text {
   if self is :first | :second | :third { "on {@title}" } else { "in {@title}" }
 }
+
+// The floors that a porter looks after, including both ends.
+pub data Area { low: Floor, high: Floor } where Int(low) <= Int(high)
+
+pub const whole_house = Area { low: :cellar, high: :attic }
+
+pub fn Area.between(one: Floor, other: Floor) -> Area {
+  if Int(one) <= Int(other) {
+    Area { low: one, high: other }
+  } else {
+    Area { low: other, high: one }
+  }
+}
+
+pub fn Area.title(self) -> Text {
+  if self == whole_house { return "all floors" }
+  if @low == @high { @low.name } else { "{@low.name}-{@high.name}" }
+}
+
+// The shifts of one night, in order.
+pub type Shift = evening | midnight | dawn

@@ -1,0 +1,20 @@
+expect parse("  ") is none
+expect parse("Ring the bell") == :ring
+expect parse("dance") fails :unknown_command("dance")
+expect parse("look out") fails :usage(:look)
+
+test "an assignment can be written in several ways" {
+  line = each(
+    "assign hoist lobby-2 dawn",
+    "assign hoist dawn second-lobby",
+    "Assign Hoist to the lobby to the second floor at dawn",
+  )
+  expect parse(line) == :assign("hoist", Area { low: :lobby, high: :second }, :dawn)
+}
+
+expect parse("assign hoist-2 all") == :assign("hoist-2", whole_house, none)
+expect parse("assign hoist midnight") == :assign("hoist", none, :midnight)
+expect parse("assign hoist") fails :usage(:assign)
+expect parse("assign hoist dawn evening") fails :usage(:assign)
+expect parse("assign hoist 1 2 3") fails :usage(:assign)
+expect parse("assign hoist 1-9") fails :not_a_posting("1-9")

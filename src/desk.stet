@@ -1,0 +1,65 @@
+// Answers each line that the player types.
+import printf
+import ./commands { Command, Misread }
+import ./hotel { Hotel, Refusal }
+import ./page { Page }
+import ./screens
+
+pub data Reply { lines: List<Text>, ends_game: Bool = false }
+
+pub fn greet(hotel: Hotel) -> List<Text> {
+  var page = Page.new()
+  screens.welcome(edit page)
+  screens.look(edit page, hotel)
+  page.gap()
+  page.lines
+}
+
+pub fn answer(edit hotel: Hotel, line: Str) -> Reply {
+  var page = Page.new(), ends_game = false
+  {
+    if commands.parse(line) is some(command) {
+      ends_game = command is :quit
+      obey(edit hotel, edit page, command)
+    }
+  } catch failure {
+    message = match failure {
+      Misread(misread) => misread_message(misread)
+      Refusal(refusal) => refusal_message(refusal)
+    }
+
+    // A message may quote the player's own words.
+    page.say(printf.replace_control_chars(message))
+  }
+
+  page.gap()
+  Reply { lines: page.lines, ends_game }
+}
+
+fn obey(edit hotel: Hotel, edit page: Page, command: Command) {
+  match command {
+    :look => screens.look(edit page, hotel)
+    :ring => {
+      page.say("Ding.")
+      screens.arrival(edit page, hotel.ring())
+    }
+    :staff => screens.staff(edit page, hotel)
+    :assign(name, area, shift) => page.say(screens.posting(hotel.assign(name, area, shift)))
+    :help => screens.help(edit page)
+    :quit => page.say("You slip out by the kitchen. Behind you, the work goes on.")
+  }
+}
+
+fn misread_message(misread: Misread) -> Text {
+  match misread {
+    :unknown_command(word) => "Nobody here knows how to \"{word}\". Try: help"
+    :usage(verb) => "Write it like this: {verb.name} {verb.operands} ({verb.summary})"
+    :not_a_posting(word) => "\"{word}\" isn't a floor or a shift. The floors are cellar, lobby, 1, 2, 3 and attic, a range such as lobby-2, or all. The shifts are evening, midnight and dawn."
+  }
+}
+
+fn refusal_message(refusal: Refusal) -> Text {
+  match refusal {
+    :no_such_porter(name) => "No porter called \"{name}\" works here. Try: staff"
+  }
+}
