@@ -1,4 +1,5 @@
 // Turns a line that the player typed into a command.
+import ./guests { Guest }
 import ./house { Area, Floor, Shift, whole_house }
 
 pub type Command =
@@ -6,10 +7,17 @@ pub type Command =
   | ring
   | staff
   | assign(name: Text, area: Area?, shift: Shift?)
+  | guests
+  | accept(Guest, Floor)
   | help
   | quit
 
-pub type Misread = unknown_command(Text) | usage(Verb) | not_a_posting(Text)
+pub type Misread =
+  | unknown_command(Text)
+  | usage(Verb)
+  | not_a_posting(Text)
+  | not_a_floor(Text)
+  | not_a_guest(Text)
 
 // The player starts a line with a case's name.
 pub table Verb | operands: Str         | summary: Str {
@@ -17,17 +25,22 @@ pub table Verb | operands: Str         | summary: Str {
   ring         | ""                    | "ring for another porter, who stays forever"
   staff        | ""                    | "list the porters and their habits"
   assign       | "PORTER FLOORS SHIFT" | "set floors, shift or both: assign hoist lobby-2 dawn"
+  guests       | ""                    | "list today's guests and their needs"
+  accept       | "GUEST FLOOR"         | "give a guest a room for tonight: accept vole 1"
   help         | ""                    | "show this page"
   quit         | ""                    | "leave the hotel"
 }
 
-// These are skipped, so that "assign Hoist to the first floor at dawn" works too.
-const filler_words: List<Text> = ["the", "to", "on", "in", "at", "floor", "floors", "shift"]
+// These are skipped, so that "accept Miss Vole on the first floor" works too.
+fn is_filler(word: Str) -> Bool {
+  word is "the" | "to" | "on" | "in" | "at" | "floor" | "floors" | "shift"
+    or Guest.all.any(guest => guest.title.cut(' ').0.equals_no_case_ascii(word))
+}
 
 // Returns none for a line that has nothing on it.
 pub fn parse(line: Str) -> Command? {
   lowered = line.lower_ascii()
-  words = lowered.words().filter(word => not filler_words.any(filler => filler == word))
+  words = lowered.words().filter(word => not is_filler(word))
   first = try words.first()
   verb = Verb.from_name(first) else fail Misread.unknown_command(first)
 
@@ -36,6 +49,8 @@ pub fn parse(line: Str) -> Command? {
     (:ring, [] | ["bell"]) => :ring
     (:staff, []) => :staff
     (:assign, [name, _, ..]) => parse_assignment(name, words[2..])
+    (:guests, []) => :guests
+    (:accept, [name, floor]) => :accept(read_guest(name), read_floor(floor))
     (:help, _) => :help
     (:quit, []) => :quit
     else => fail Misread.usage(verb)
@@ -50,6 +65,10 @@ fn parse_floor(word: Str) -> Floor? {
     else => Floor.from_name(word)
   }
 }
+
+fn read_floor(word: Str) -> Floor { parse_floor(word) else fail Misread.not_a_floor(word) }
+
+fn read_guest(word: Str) -> Guest { Guest.from_name(word) else fail Misread.not_a_guest(word) }
 
 // The floors and the shift may come in either order.
 fn parse_assignment(name: Str, words: [Str]) -> Command {

@@ -18,3 +18,12 @@ expect parse("assign hoist") fails :usage(:assign)
 expect parse("assign hoist dawn evening") fails :usage(:assign)
 expect parse("assign hoist 1 2 3") fails :usage(:assign)
 expect parse("assign hoist 1-9") fails :not_a_posting("1-9")
+
+test "a guest can be called by their full title" {
+  guest = each(Guest.all)
+  expect parse("accept {guest.title} on the third floor") == :accept(guest, :third)
+}
+
+expect parse("accept vole") fails :usage(:accept)
+expect parse("accept mole 1") fails :not_a_guest("mole")
+expect parse("accept vole roof") fails :not_a_floor("roof")

@@ -45,6 +45,11 @@ fn obey(edit hotel: Hotel, edit page: Page, command: Command) {
     }
     :staff => screens.staff(edit page, hotel)
     :assign(name, area, shift) => page.say(screens.posting(hotel.assign(name, area, shift)))
+    :guests => screens.guest_list(edit page, hotel)
+    :accept(guest, floor) => {
+      hotel.accept(guest, floor)
+      screens.check_in(edit page, hotel, guest, floor)
+    }
     :help => screens.help(edit page)
     :quit => page.say("You slip out by the kitchen. Behind you, the work goes on.")
   }
@@ -55,11 +60,17 @@ fn misread_message(misread: Misread) -> Text {
     :unknown_command(word) => "Nobody here knows how to \"{word}\". Try: help"
     :usage(verb) => "Write it like this: {verb.name} {verb.operands} ({verb.summary})"
     :not_a_posting(word) => "\"{word}\" isn't a floor or a shift. The floors are cellar, lobby, 1, 2, 3 and attic, a range such as lobby-2, or all. The shifts are evening, midnight and dawn."
+    :not_a_floor(word) =>
+      "\"{word}\" isn't a floor. The floors are cellar, lobby, 1, 2, 3 and attic."
+    :not_a_guest(word) => "You don't know anyone called \"{word}\". Try: guests"
   }
 }
 
 fn refusal_message(refusal: Refusal) -> Text {
   match refusal {
     :no_such_porter(name) => "No porter called \"{name}\" works here. Try: staff"
+    :not_at_desk(guest) => "{guest.title} isn't waiting at the desk. Try: guests"
+    :no_room(floor) =>
+      "There's no free room {floor.location()}. Floors 1, 2 and 3 have two rooms each."
   }
 }

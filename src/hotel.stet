@@ -1,17 +1,24 @@
 // The state of a game, and what the player can do to it.
 import random
-import ./house { Area, Shift }
+import ./guests { Day, Guest, Stay }
+import ./house { Area, Floor, Shift }
 import ./inventory { Inventory }
 import ./porters { Agency, Porter }
+import ./things { State }
 
-pub type Refusal = no_such_porter(Text)
+pub type Refusal = no_such_porter(Text) | not_at_desk(Guest) | no_room(Floor)
 
 pub type Hotel {
-  pub readonly day: Int = 1,
+  pub readonly day: Day = 1,
   pub readonly inventory: Inventory,
   pub readonly porters: List<Porter> = [],
+  pub readonly stays: List<Stay> = [],
   agency: Agency,
+  seed: Int,
 }
+  // No floor has more guests than rooms.
+  claim every floor: Floor { @stays.count(stay => stay.floor == floor) <= floor.rooms }
+
   // No porter ever leaves or changes habit.
   claim every method { all_stayed(old @porters, @porters) }
 
@@ -23,7 +30,7 @@ spec fn all_stayed(before: [Porter], after: [Porter]) -> Bool {
 
 pub fn Hotel.new(seed: Int) -> Hotel {
   var rng = random.new(seed)
-  Hotel { inventory: Inventory.new(), agency: Agency.new(edit rng) }
+  Hotel { inventory: Inventory.new(), agency: Agency.new(edit rng), seed }
 }
 
 pub fn Hotel.ring(edit self) -> Porter {
@@ -44,4 +51,31 @@ pub fn Hotel.assign(edit self, name: Str, area: Area?, shift: Shift?) -> Porter 
   porter.area = area else porter.area
   porter.shift = shift else porter.shift
   porter
+}
+
+// Returns today's callers who haven't been given a room.
+pub fn Hotel.waiting(self) -> List<Guest> {
+  guests.callers_on(@day, @seed).filter(guest => not @stays.any(stay => stay.guest == guest))
+}
+
+pub fn Hotel.has_room(self, floor: Floor) -> Bool {
+  @stays.count(stay => stay.floor == floor) < floor.rooms
+}
+
+// Gives a guest a room for tonight. They leave their belonging in the lobby, unless it's still
+// somewhere in the hotel from an earlier visit.
+pub fn Hotel.accept(edit self, guest: Guest, floor: Floor) {
+  claim if fails { identical(self, old self) }
+
+  if not @waiting().has(guest) { fail Refusal.not_at_desk(guest) }
+  if not @has_room(floor) { fail Refusal.no_room(floor) }
+
+  @stays.push(Stay { guest, floor })
+  thing = guest.belonging
+  if @inventory.state(thing).place is :away {
+    @inventory.record(@day, :arrival, thing, State {
+      place: :on(:lobby),
+      condition: thing.first_condition,
+    })
+  }
 }

@@ -27,3 +27,20 @@ test "an assignment changes only what it names" {
     == Porter { name: "Hoist", habit: :carry_bags, area: upstairs, shift: :dawn }
   expect hotel.assign("buffle", upstairs, none) fails :no_such_porter(_)
 }
+
+test "a guest takes a room, and leaves their belonging in the lobby" {
+  var hotel = Hotel.new(1)
+  hotel.accept(:vole, :second)
+
+  expect hotel.stays == [Stay { guest: :vole, floor: :second }]
+  expect hotel.inventory.state(:carpetbag) == State { place: :on(:lobby), condition: :dusty }
+  expect hotel.waiting().size == 3
+  expect hotel.accept(:vole, :first) fails :not_at_desk(:vole)
+}
+
+test "each guest floor has two rooms, and the others have none" {
+  var hotel = Hotel.new(1)
+  hotel.accept(:vole, :first)
+  hotel.accept(:bluster, :first)
+  expect hotel.accept(:frond, each(:cellar, :lobby, :first, :attic)) fails :no_room(_)
+}

@@ -1,11 +1,11 @@
 // The hotel's floors and shifts.
 
-pub table Floor | title: Str {
+pub table Floor | title: Str         | rooms: Int = 0 {
   cellar        | "the cellar"
   lobby         | "the lobby"
-  first         | "the first floor"
-  second        | "the second floor"
-  third         | "the third floor"
+  first         | "the first floor"  | 2
+  second        | "the second floor" | 2
+  third         | "the third floor"  | 2
   attic         | "the attic"
 }
 

@@ -3,7 +3,7 @@
 import ./house { Floor }
 import ./things { State, Thing }
 
-pub type Cause = house
+pub type Cause = arrival
 
 pub data Entry { day: Int, cause: Cause, thing: Thing, before: State, after: State }
 

@@ -1,9 +1,11 @@
 // The pages that the player can ask to see.
 import ./commands { Verb }
+import ./guests { Guest, Need }
 import ./hotel { Hotel }
 import ./house { Floor, Shift }
 import ./page { Page }
 import ./porters { Porter }
+import ./things { Thing }
 
 pub fn welcome(edit page: Page) {
   page.heading("Ring for Another Porter")
@@ -15,10 +17,64 @@ pub fn welcome(edit page: Page) {
 pub fn look(edit page: Page, hotel: Hotel) {
   page.heading("Day {hotel.day}")
   for floor in Floor.all.reversed() {
-    things = hotel.inventory.things_on(floor)
-      .map(thing => "{hotel.inventory.state(thing).condition.name} {thing.label}")
-    page.item("  {floor.name.pad_end(8)}", if things.is_empty() { "-" } else { things.join(", ") })
+    contents = hotel.stays.filter(stay => stay.floor == floor).map(stay => "[{stay.guest.title}]")
+      + hotel.inventory.things_on(floor).map(thing => described(hotel, thing))
+    page.item(
+      "  {floor.name.pad_end(8)}",
+      if contents.is_empty() { "-" } else { contents.join(", ") },
+    )
   }
+
+  guest_list(edit page, hotel)
+}
+
+// Returns a thing as it is, or as it would arrive if it isn't in the hotel.
+fn described(hotel: Hotel, thing: Thing) -> Text {
+  state = hotel.inventory.state(thing)
+  condition = if state.place is :away { thing.first_condition } else { state.condition }
+  "{condition.name} {thing.label}{if thing.is_bag { " (a bag)" } else { "" }}"
+}
+
+pub fn guest_list(edit page: Page, hotel: Hotel) {
+  if not hotel.stays.is_empty() { page.heading("Staying tonight") }
+  for stay in hotel.stays {
+    page.item("  ", "{stay.guest.title}, {stay.floor.location()}")
+    needs(edit page, stay.guest)
+  }
+
+  waiting = hotel.waiting()
+  if not waiting.is_empty() { page.heading("Waiting at the desk") }
+  for guest in waiting {
+    is_here = hotel.inventory.state(guest.belonging).place is not :away
+    luggage =
+      "{if is_here { "back for the" } else { "with a" }} {described(hotel, guest.belonging)}"
+    page.item("  ", "{guest.title}, {guest.story}, {luggage}")
+    needs(edit page, guest)
+  }
+}
+
+fn needs(edit page: Page, guest: Guest) {
+  for need in guest.needs { page.item("    - ", need_text(guest, need)) }
+}
+
+pub fn need_text(guest: Guest, need: Need) -> Text {
+  own = guest.belonging.label
+  match need {
+    :delivered => "my {own} on my floor"
+    :made(condition) => "my {own} {condition.name}"
+    :near(condition) => "something {condition.name} on my floor"
+    :spared(condition) => "nothing {condition.name} on my floor"
+    :lent(thing) => "the {thing.label} on my floor"
+    :quiet(shift) => "no chores on my floor in the {shift.name} shift"
+    :bustle(chores) => "at least {chores} chores on my floor"
+    :passed(porters) => "my {own} handled by {porters} different porters"
+  }
+}
+
+pub fn check_in(edit page: Page, hotel: Hotel, guest: Guest, floor: Floor) {
+  page.say(
+    "{guest.title} takes a room {floor.location()}. The {guest.belonging.label} is {hotel.inventory.state(guest.belonging).place.location()}."
+  )
 }
 
 pub fn staff(edit page: Page, hotel: Hotel) {
