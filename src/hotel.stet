@@ -73,7 +73,7 @@ pub fn Hotel.accept(edit self, guest: Guest, floor: Floor) {
   @stays.push(Stay { guest, floor })
   thing = guest.belonging
   if @inventory.state(thing).place is :away {
-    @inventory.record(@day, :arrival, thing, State {
+    _ = @inventory.record(@day, :arrival, thing, State {
       place: :on(:lobby),
       condition: thing.first_condition,
     })

@@ -14,6 +14,10 @@ pub fn Floor.location(self) -> Text {
   if self is :first | :second | :third { "on {@title}" } else { "in {@title}" }
 }
 
+pub fn Floor.above(self) -> Floor? { Floor.all.get(Int(self) + 1) }
+
+pub fn Floor.below(self) -> Floor? { Floor.all.get(Int(self) - 1) }
+
 // The floors that a porter looks after, including both ends.
 pub data Area { low: Floor, high: Floor } where Int(low) <= Int(high)
 
@@ -26,6 +30,8 @@ pub fn Area.between(one: Floor, other: Floor) -> Area {
     Area { low: other, high: one }
   }
 }
+
+pub fn Area.covers(self, floor: Floor) -> Bool { Int(@low) <= Int(floor) <= Int(@high) }
 
 pub fn Area.title(self) -> Text {
   if self == whole_house { return "all floors" }

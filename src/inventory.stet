@@ -1,9 +1,11 @@
 // Where everything is, and how it got there. A thing's state is only ever read from the journal,
 // so nothing can move without leaving a trace.
-import ./house { Floor }
+import ./house { Floor, Shift }
 import ./things { State, Thing }
 
-pub type Cause = arrival
+pub type Cause =
+  | chore(porter: Size, Shift)  // A porter's id is their position in the order of hiring.
+  | arrival
 
 pub data Entry { day: Int, cause: Cause, thing: Thing, before: State, after: State }
 
@@ -43,14 +45,20 @@ pub fn Inventory.state(self, thing: Thing) -> State {
   state_in(@journal, @latest, thing)
 }
 
-// This is the only way to change a thing.
-pub fn Inventory.record(edit self, day: Int, cause: Cause, thing: Thing, after: State) {
-  claim @journal
-    == old @journal + [Entry { day, cause, thing, before: (old self).state(thing), after }]
+// Returns a number that's higher the more recently a thing was disturbed.
+pub fn Inventory.freshness(self, thing: Thing) -> Int {
+  if @latest.get(thing) is some(at) { at + 1 } else { 0 }
+}
 
-  before = @state(thing)
+// This is the only way to change a thing. Returns the new entry.
+pub fn Inventory.record(edit self, day: Int, cause: Cause, thing: Thing, after: State) -> Entry {
+  claim result == Entry { day, cause, thing, before: (old self).state(thing), after }
+  claim @journal == old @journal + [result]
+
+  entry = Entry { day, cause, thing, before: @state(thing), after }
   @latest[thing] = @journal.size
-  @journal.push(Entry { day, cause, thing, before, after })
+  @journal.push(entry)
+  entry
 }
 
 pub fn Inventory.things_on(self, floor: Floor) -> List<Thing> {

@@ -2,7 +2,7 @@ import ./things { Place }
 
 test "a thing that's moved leaves one floor and reaches another" {
   var inventory = Inventory.new()
-  inventory.record(1, :arrival, :cat, State { place: :on(:lobby), condition: :wet })
+  _ = inventory.record(1, :arrival, :cat, State { place: :on(:lobby), condition: :wet })
 
   expect inventory.things_on(:first) == []
   expect inventory.things_on(:lobby) == [:bell, :fern, :cat]
@@ -16,7 +16,7 @@ test "after any moves, each thing is on just the floor where it was last put" (
   var inventory = Inventory.new()
   var places = Map.of(Thing.all, thing => (thing, thing.first_place))
   for (thing, state) in moves {
-    inventory.record(1, :arrival, thing, state)
+    _ = inventory.record(1, :arrival, thing, state)
     places[thing] = state.place
   }
 

@@ -1,0 +1,192 @@
+// How porters work through a shift.
+import ./guests { Stay }
+import ./house { Floor, Shift }
+import ./inventory { Entry, Inventory }
+import ./porters { Habit, Porter }
+import ./rulebook { chores_by, follows_habit, has_work }
+import ./things { Condition, State, Thing }
+
+pub const actions_each_shift = 4
+
+type Trigger = unattended_bag | anything(Condition)
+type Action = carry_up | carry_down | make(Condition)
+
+table workings(habit: Habit) -> (Trigger, Action) {
+  :carry_bags    => (:unattended_bag, :carry_up)
+  :polish_wet    => (:anything(:wet), :make(:shiny))
+  :water_shiny   => (:anything(:shiny), :make(:wet))
+  :wash_dusty    => (:anything(:dusty), :make(:wet))
+  :strike_shiny  => (:anything(:shiny), :make(:ringing))
+  :lift_shiny    => (:anything(:shiny), :carry_up)
+  :lower_wet     => (:anything(:wet), :carry_down)
+  :warm_wet      => (:anything(:wet), :make(:warm))
+  :bag_ringing   => (:anything(:ringing), :make(:bagged))
+  :lift_warm     => (:anything(:warm), :carry_up)
+  :dust_warm     => (:anything(:warm), :make(:dusty))
+  :unwrap_bagged => (:anything(:bagged), :make(:shiny))
+  :lower_ringing => (:anything(:ringing), :carry_down)
+}
+
+fn is_attended(thing: Thing, floor: Floor, stays: [Stay]) -> Bool {
+  stays.any(stay => stay.guest.belonging == thing and stay.floor == floor)
+}
+
+// Returns what the porter would make of a thing in this state, or none if it doesn't set them off.
+pub fn reaction(porter: Porter, thing: Thing, state: State, stays: [Stay]) -> State? {
+  claim (result is not none) == has_work(porter, thing, state, stays)
+  claim if result is some(after) { follows_habit(porter.habit, state, after) }
+
+  :on(floor) = state.place else return none
+  if not porter.area.covers(floor) { return none }
+
+  (trigger, action) = workings(porter.habit)
+  is_triggered = match trigger {
+    :unattended_bag =>
+      (thing.is_bag or state.condition is :bagged) and not is_attended(thing, floor, stays)
+    :anything(condition) => state.condition == condition
+  }
+
+  if not is_triggered { return none }
+  match action {
+    :carry_up => State { ..state, place: :on(try floor.above()) }
+    :carry_down => State { ..state, place: :on(try floor.below()) }
+    :make(condition) => State { ..state, condition }
+  }
+}
+
+data Chore { thing: Thing, after: State }
+
+// A porter goes for whatever was disturbed last, which is what keeps a chain of work going.
+fn next_chore(inventory: Inventory, porter: Porter, stays: [Stay]) -> Chore? {
+  claim match result {
+    some(chore) => has_work(porter, chore.thing, inventory.state(chore.thing), stays)
+      and follows_habit(porter.habit, inventory.state(chore.thing), chore.after)
+    none => is_idle(inventory, porter, stays)
+  }
+
+  Thing.all
+    .filter_map(thing => Chore {
+      thing,
+      after: try reaction(porter, thing, inventory.state(thing), stays),
+    })
+    .max_by(chore => inventory.freshness(chore.thing))
+}
+
+spec fn is_idle(inventory: Inventory, porter: Porter, stays: [Stay]) -> Bool {
+  every thing: Thing { not has_work(porter, thing, inventory.state(thing), stays) }
+}
+
+pub spec fn is_proper_chore(entry: Entry, porters: [Porter], stays: [Stay]) -> Bool {
+  entry.cause is :chore(id, shift)
+    and id < porters.size
+    and porters[id].shift == shift
+    and has_work(porters[id], entry.thing, entry.before, stays)
+    and follows_habit(porters[id].habit, entry.before, entry.after)
+}
+
+spec fn are_proper_chores(
+  entries: [Entry],
+  porters: [Porter],
+  stays: [Stay],
+  shift: Shift,
+) -> Bool {
+  every entry in entries {
+    is_proper_chore(entry, porters, stays) and entry.cause is :chore(_, when) and when == shift
+  }
+}
+
+// The porters on a shift take turns, in the order they were hired, until none of them can act.
+// Returns the entries that this adds to the journal.
+pub fn work_shift(
+  edit inventory: Inventory,
+  porters: [Porter],
+  stays: [Stay],
+  day: Int,
+  shift: Shift,
+) -> List<Entry> {
+  claim terminates
+  claim inventory.journal == old inventory.journal + result
+  claim are_proper_chores(result, porters, stays, shift)
+  claim every id, porter in porters {
+    chores_by(result, id) <= if porter.shift == shift { 4 } else { 0 }
+  }
+
+  // Nobody on the shift stops early with work in sight.
+  claim every id, porter in porters {
+    if porter.shift == shift {
+      chores_by(result, id) == 4 or is_idle(inventory, porter, stays)
+    }
+  }
+
+  var actions_left = porters.map(porter => allowance(porter, shift)), done = List<Entry>()
+  loop {
+    decreases actions_left.sum()
+    invariant inventory.journal == old inventory.journal + done
+    invariant are_proper_chores(done, porters, stays, shift)
+    invariant is_accounted_for(done, actions_left, porters, shift)
+
+    round = work_round(edit inventory, edit actions_left, porters, stays, day, shift)
+    if round.is_empty() { return done }
+    done.append(round)
+  }
+}
+
+fn allowance(porter: Porter, shift: Shift) -> Size {
+  if porter.shift == shift { actions_each_shift } else { 0 }
+}
+
+spec fn is_accounted_for(
+  done: [Entry],
+  actions_left: [Size],
+  porters: [Porter],
+  shift: Shift,
+) -> Bool {
+  actions_left.size == porters.size and every id, porter in porters {
+    chores_by(done, id) + actions_left[id] == allowance(porter, shift)
+  }
+}
+
+// Gives each porter who has an action left one turn.
+fn work_round(
+  edit inventory: Inventory,
+  edit actions_left: List<Size>,
+  porters: [Porter],
+  stays: [Stay],
+  day: Int,
+  shift: Shift,
+) -> List<Entry> {
+  proved require actions_left.size == porters.size
+  proved require every id, porter in porters { actions_left[id] == 0 or porter.shift == shift }
+  claim inventory.journal == old inventory.journal + result
+  claim are_proper_chores(result, porters, stays, shift)
+  claim actions_left.size == porters.size
+  claim actions_left.sum() + result.size == (old actions_left).sum()
+  claim every id, left in actions_left { left + chores_by(result, id) == (old actions_left)[id] }
+  claim if result.is_empty() {
+    every id, porter in porters { actions_left[id] == 0 or is_idle(inventory, porter, stays) }
+  }
+
+  var done = List<Entry>()
+  for id, porter in porters {
+    invariant inventory.journal == old inventory.journal + done
+    invariant are_proper_chores(done, porters, stays, shift)
+    invariant actions_left.size == porters.size
+    invariant actions_left.sum() + done.size == (old actions_left).sum()
+    invariant every other, left in actions_left {
+      left + chores_by(done, other) == (old actions_left)[other]
+    }
+
+    invariant if done.is_empty() {
+      every other in 0..id {
+        actions_left[other] == 0 or is_idle(inventory, porters[other], stays)
+      }
+    }
+
+    if actions_left[id] == 0 { continue }
+    chore = next_chore(inventory, porter, stays) else continue
+    actions_left[id] -= 1
+    done.push(inventory.record(day, :chore(id, shift), chore.thing, chore.after))
+  }
+
+  done
+}

@@ -1,0 +1,51 @@
+// The porters' habits, written out again from the words that the player reads. The claims in
+// chores.stet hold the code to these, so the two mustn't share helpers.
+import ./guests { Stay }
+import ./inventory { Entry }
+import ./porters { Habit, Porter }
+import ./things { State, Thing }
+
+// Says whether a thing is in the porter's area and sets off their habit.
+pub spec fn has_work(porter: Porter, thing: Thing, state: State, stays: [Stay]) -> Bool {
+  :on(floor) = state.place else return false
+  Int(porter.area.low) <= Int(floor) <= Int(porter.area.high) and match porter.habit {
+    :carry_bags => (thing.is_bag or state.condition is :bagged)
+      and floor is not :attic
+      and not any stay in stays { stay.floor == floor and stay.guest.belonging == thing }
+    :polish_wet | :warm_wet => state.condition is :wet
+    :water_shiny | :strike_shiny => state.condition is :shiny
+    :wash_dusty => state.condition is :dusty
+    :bag_ringing => state.condition is :ringing
+    :dust_warm => state.condition is :warm
+    :unwrap_bagged => state.condition is :bagged
+    :lift_shiny => state.condition is :shiny and floor is not :attic
+    :lift_warm => state.condition is :warm and floor is not :attic
+    :lower_wet => state.condition is :wet and floor is not :cellar
+    :lower_ringing => state.condition is :ringing and floor is not :cellar
+  }
+}
+
+// Says whether a change is just what the habit does.
+pub spec fn follows_habit(habit: Habit, before: State, after: State) -> Bool {
+  match habit {
+    :carry_bags | :lift_shiny | :lift_warm => is_carried(before, after, 1)
+    :lower_wet | :lower_ringing => is_carried(before, after, -1)
+    :polish_wet | :unwrap_bagged => after == State { ..before, condition: :shiny }
+    :water_shiny | :wash_dusty => after == State { ..before, condition: :wet }
+    :strike_shiny => after == State { ..before, condition: :ringing }
+    :warm_wet => after == State { ..before, condition: :warm }
+    :bag_ringing => after == State { ..before, condition: :bagged }
+    :dust_warm => after == State { ..before, condition: :dusty }
+  }
+}
+
+spec fn is_carried(before: State, after: State, flights: Int) -> Bool {
+  before.place is :on(from)
+    and after.place is :on(to)
+    and Int(to) == Int(from) + flights
+    and after.condition == before.condition
+}
+
+pub spec fn chores_by(entries: [Entry], id: Int) -> Int {
+  entries.count(entry => entry.cause is :chore(porter, _) and porter == id)
+}
