@@ -1,4 +1,4 @@
-// How porters work through a shift.
+// How porters work through a night.
 import ./guests { Stay }
 import ./house { Floor, Shift }
 import ./inventory { Entry, Inventory }
@@ -95,9 +95,25 @@ spec fn are_proper_chores(
   }
 }
 
+// What happened in one night, and who was there.
+pub data Night { day: Int, porters: List<Porter>, stays: List<Stay>, chores: List<Entry> }
+
+pub fn work_night(edit inventory: Inventory, porters: [Porter], stays: [Stay], day: Int) -> Night {
+  claim terminates
+  claim result.porters == porters and result.stays == stays
+  claim inventory.journal == old inventory.journal + result.chores
+  claim every entry in result.chores { is_proper_chore(entry, porters, stays) }
+  claim every id in 0..porters.size { chores_by(result.chores, id) <= 4 }
+
+  evening = work_shift(edit inventory, porters, stays, day, :evening)
+  midnight = work_shift(edit inventory, porters, stays, day, :midnight)
+  dawn = work_shift(edit inventory, porters, stays, day, :dawn)
+  Night { day, porters, stays, chores: evening + midnight + dawn }
+}
+
 // The porters on a shift take turns, in the order they were hired, until none of them can act.
 // Returns the entries that this adds to the journal.
-pub fn work_shift(
+fn work_shift(
   edit inventory: Inventory,
   porters: [Porter],
   stays: [Stay],

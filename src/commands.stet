@@ -9,6 +9,7 @@ pub type Command =
   | assign(name: Text, area: Area?, shift: Shift?)
   | guests
   | accept(Guest, Floor)
+  | night
   | help
   | quit
 
@@ -27,6 +28,7 @@ pub table Verb | operands: Str         | summary: Str {
   assign       | "PORTER FLOORS SHIFT" | "set floors, shift or both: assign hoist lobby-2 dawn"
   guests       | ""                    | "list today's guests and their needs"
   accept       | "GUEST FLOOR"         | "give a guest a room for tonight: accept vole 1"
+  night        | ""                    | "go to bed, and let the porters work"
   help         | ""                    | "show this page"
   quit         | ""                    | "leave the hotel"
 }
@@ -51,6 +53,7 @@ pub fn parse(line: Str) -> Command? {
     (:assign, [name, _, ..]) => parse_assignment(name, words[2..])
     (:guests, []) => :guests
     (:accept, [name, floor]) => :accept(read_guest(name), read_floor(floor))
+    (:night, []) => :night
     (:help, _) => :help
     (:quit, []) => :quit
     else => fail Misread.usage(verb)

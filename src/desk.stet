@@ -2,6 +2,7 @@
 import printf
 import ./commands { Command, Misread }
 import ./hotel { Hotel, Refusal }
+import ./night_log
 import ./page { Page }
 import ./screens
 
@@ -49,6 +50,10 @@ fn obey(edit hotel: Hotel, edit page: Page, command: Command) {
     :accept(guest, floor) => {
       hotel.accept(guest, floor)
       screens.check_in(edit page, hotel, guest, floor)
+    }
+    :night => {
+      night_log.write(edit page, hotel.pass_night())
+      screens.look(edit page, hotel)
     }
     :help => screens.help(edit page)
     :quit => page.say("You slip out by the kitchen. Behind you, the work goes on.")

@@ -1,8 +1,10 @@
 // The state of a game, and what the player can do to it.
 import random
+import ./chores { Night }
 import ./guests { Day, Guest, Stay }
 import ./house { Area, Floor, Shift }
 import ./inventory { Inventory }
+import ./morning
 import ./porters { Agency, Porter }
 import ./things { State }
 
@@ -78,4 +80,13 @@ pub fn Hotel.accept(edit self, guest: Guest, floor: Floor) {
       condition: thing.first_condition,
     })
   }
+}
+
+// Lets the porters work, sees the guests off and starts the next day.
+pub fn Hotel.pass_night(edit self) -> Night {
+  night = chores.work_night(edit @inventory, @porters, @stays, @day)
+  @day += 1
+  morning.see_off(edit @inventory, @stays, @day)
+  @stays = []
+  night
 }

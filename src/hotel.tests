@@ -44,3 +44,22 @@ test "each guest floor has two rooms, and the others have none" {
   hotel.accept(:bluster, :first)
   expect hotel.accept(:frond, each(:cellar, :lobby, :first, :attic)) fails :no_room(_)
 }
+
+test "guests leave with what's in the lobby or on their floor, and the rest stays until they return" {
+  var hotel = Hotel.new(1)
+  _ = hotel.assign(hotel.ring().name, Area.between(:lobby, :lobby), none)
+  floor = each(Floor.first, Floor.third)
+  hotel.accept(:vole, floor)
+  hotel.accept(:bluster, :second)
+  _ = hotel.pass_night()
+
+  expect hotel.day == 2 and hotel.stays == []
+  expect hotel.inventory.state(:helmet).place == :away
+  expect hotel.inventory.state(:carpetbag).place
+    == if floor is :first { :away } else { :on(:first) }
+
+  while not hotel.waiting().has(:vole) { _ = hotel.pass_night() }
+  hotel.accept(:vole, :first)
+  expect hotel.inventory.state(:carpetbag).place
+    == :on(if floor is :first { :lobby } else { :first })
+}

@@ -6,6 +6,7 @@ import ./things { State, Thing }
 pub type Cause =
   | chore(porter: Size, Shift)  // A porter's id is their position in the order of hiring.
   | arrival
+  | departure
 
 pub data Entry { day: Int, cause: Cause, thing: Thing, before: State, after: State }
 

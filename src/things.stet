@@ -5,6 +5,13 @@ pub type Condition = dusty | wet | shiny | warm | ringing | bagged
 
 pub type Place = on(Floor) | away
 
+pub fn Place.title(self) -> Text {
+  match self {
+    :on(floor) => floor.title
+    :away => "the street"
+  }
+}
+
 pub fn Place.location(self) -> Text {
   match self {
     :on(floor) => floor.location()

@@ -1,0 +1,20 @@
+// Small pieces of English.
+
+pub fn list(items: [Text]) -> Text {
+  match items {
+    [] => ""
+    [only] => only
+    [.., last] => "{items[..items.size - 1].join(", ")} and {last}"
+  }
+}
+
+expect list(["Hoist"]) == "Hoist"
+expect list(["Hoist", "Buffle", "Drizzle"]) == "Hoist, Buffle and Drizzle"
+
+pub fn times(count: Int) -> Text {
+  match count {
+    1 => "once"
+    2 => "twice"
+    else => "{count} times"
+  }
+}
