@@ -1,5 +1,6 @@
 // Answers each line that the player types.
 import printf
+import ./breakfast
 import ./commands { Command, Misread }
 import ./hotel { Hotel, Refusal }
 import ./night_log
@@ -52,7 +53,9 @@ fn obey(edit hotel: Hotel, edit page: Page, command: Command) {
       screens.check_in(edit page, hotel, guest, floor)
     }
     :night => {
-      night_log.write(edit page, hotel.pass_night())
+      outcome = hotel.pass_night()
+      night_log.write(edit page, outcome.night)
+      breakfast.write(edit page, outcome)
       screens.look(edit page, hotel)
     }
     :help => screens.help(edit page)

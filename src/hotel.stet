@@ -1,5 +1,6 @@
 // The state of a game, and what the player can do to it.
 import random
+import ./bills { Bill }
 import ./chores { Night }
 import ./guests { Day, Guest, Stay }
 import ./house { Area, Floor, Shift }
@@ -8,10 +9,13 @@ import ./morning
 import ./porters { Agency, Porter }
 import ./things { State }
 
+const opening_till = 30
+
 pub type Refusal = no_such_porter(Text) | not_at_desk(Guest) | no_room(Floor)
 
 pub type Hotel {
   pub readonly day: Day = 1,
+  pub readonly till: Int = opening_till,  // It goes below zero if the hotel is in debt.
   pub readonly inventory: Inventory,
   pub readonly porters: List<Porter> = [],
   pub readonly stays: List<Stay> = [],
@@ -82,11 +86,35 @@ pub fn Hotel.accept(edit self, guest: Guest, floor: Floor) {
   }
 }
 
-// Lets the porters work, sees the guests off and starts the next day.
-pub fn Hotel.pass_night(edit self) -> Night {
+pub data Outcome { night: Night, bills: List<Bill> }
+
+pub fn Outcome.takings(self) -> Int { @bills.sum(bill => bill.total) }
+
+pub fn Outcome.breakfasts(self) -> Int { @bills.size * bills.breakfast_cost }
+
+pub fn Outcome.wages(self) -> Int { @night.porters.size * bills.nightly_wage }
+
+pub fn Outcome.profit(self) -> Int { @takings() - @breakfasts() - @wages() }
+
+// Lets the porters work, settles the bills, sees the guests off and starts the next day.
+pub fn Hotel.pass_night(edit self) -> Outcome {
+  // Each guest is billed once, and the till gets what they paid, less breakfasts and wages.
+  claim result.bills.map(bill => bill.stay) == old @stays and @stays.is_empty()
+  claim @till
+    == old @till
+      + result.bills.sum(bill => bill.total)
+      - 4 * (old @stays).size
+      - 2 * (old @porters).size
+
   night = chores.work_night(edit @inventory, @porters, @stays, @day)
+  outcome = Outcome {
+    bills: @stays.map(stay => bills.bill_for(stay, @inventory, night.chores)),
+    night,
+  }
+
+  @till += outcome.profit()
   @day += 1
   morning.see_off(edit @inventory, @stays, @day)
   @stays = []
-  night
+  outcome
 }

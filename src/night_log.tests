@@ -13,7 +13,7 @@ fn staffed_hotel() -> Hotel {
 
 fn log_of(take hotel: Hotel) -> Text {
   var page = Page.new()
-  write(edit page, hotel.pass_night())
+  write(edit page, hotel.pass_night().night)
   page.lines.join("\n")
 }
 

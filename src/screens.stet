@@ -1,4 +1,5 @@
 // The pages that the player can ask to see.
+import ./bills
 import ./commands { Verb }
 import ./guests { Guest, Need }
 import ./hotel { Hotel }
@@ -16,6 +17,7 @@ pub fn welcome(edit page: Page) {
 
 pub fn look(edit page: Page, hotel: Hotel) {
   page.heading("Day {hotel.day}")
+  page.say("Till: {hotel.till.with_noun("crown", "crowns")}. Porters: {hotel.porters.size}.")
   for floor in Floor.all.reversed() {
     contents = hotel.stays.filter(stay => stay.floor == floor).map(stay => "[{stay.guest.title}]")
       + hotel.inventory.things_on(floor).map(thing => described(hotel, thing))
@@ -54,7 +56,9 @@ pub fn guest_list(edit page: Page, hotel: Hotel) {
 }
 
 fn needs(edit page: Page, guest: Guest) {
-  for need in guest.needs { page.item("    - ", need_text(guest, need)) }
+  for need in guest.needs {
+    page.item("    {bills.fee(need)} for ", need_text(guest, need))
+  }
 }
 
 pub fn need_text(guest: Guest, need: Need) -> Text {
