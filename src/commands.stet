@@ -1,6 +1,7 @@
 // Turns a line that the player typed into a command.
 import ./guests { Guest }
 import ./house { Area, Floor, Shift, whole_house }
+import ./things { Thing }
 
 pub type Command =
   | look
@@ -10,6 +11,7 @@ pub type Command =
   | guests
   | accept(Guest, Floor)
   | night
+  | trace(Thing)
   | help
   | quit
 
@@ -19,6 +21,7 @@ pub type Misread =
   | not_a_posting(Text)
   | not_a_floor(Text)
   | not_a_guest(Text)
+  | not_a_thing(Text)
 
 // The player starts a line with a case's name.
 pub table Verb | operands: Str         | summary: Str {
@@ -29,6 +32,7 @@ pub table Verb | operands: Str         | summary: Str {
   guests       | ""                    | "list today's guests and their needs"
   accept       | "GUEST FLOOR"         | "give a guest a room for tonight: accept vole 1"
   night        | ""                    | "go to bed, and let the porters work"
+  trace        | "THING"               | "follow a thing, porter by porter: trace cat"
   help         | ""                    | "show this page"
   quit         | ""                    | "leave the hotel"
 }
@@ -36,6 +40,7 @@ pub table Verb | operands: Str         | summary: Str {
 // These are skipped, so that "accept Miss Vole on the first floor" works too.
 fn is_filler(word: Str) -> Bool {
   word is "the" | "to" | "on" | "in" | "at" | "floor" | "floors" | "shift"
+    or Thing.all.any(thing => thing.name != word and thing.label.words().has(word))
     or Guest.all.any(guest => guest.title.cut(' ').0.equals_no_case_ascii(word))
 }
 
@@ -54,6 +59,7 @@ pub fn parse(line: Str) -> Command? {
     (:guests, []) => :guests
     (:accept, [name, floor]) => :accept(read_guest(name), read_floor(floor))
     (:night, []) => :night
+    (:trace, [thing]) => :trace(read_thing(thing))
     (:help, _) => :help
     (:quit, []) => :quit
     else => fail Misread.usage(verb)
@@ -72,6 +78,8 @@ fn parse_floor(word: Str) -> Floor? {
 fn read_floor(word: Str) -> Floor { parse_floor(word) else fail Misread.not_a_floor(word) }
 
 fn read_guest(word: Str) -> Guest { Guest.from_name(word) else fail Misread.not_a_guest(word) }
+
+fn read_thing(word: Str) -> Thing { Thing.from_name(word) else fail Misread.not_a_thing(word) }
 
 // The floors and the shift may come in either order.
 fn parse_assignment(name: Str, words: [Str]) -> Command {

@@ -27,3 +27,10 @@ test "a guest can be called by their full title" {
 expect parse("accept vole") fails :usage(:accept)
 expect parse("accept mole 1") fails :not_a_guest("mole")
 expect parse("accept vole roof") fails :not_a_floor("roof")
+
+test "a thing can be called by its full label" {
+  thing = each(Thing.all)
+  expect parse("trace the {thing.label}") == :trace(thing)
+}
+
+expect parse("trace dog") fails :not_a_thing("dog")

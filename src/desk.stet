@@ -6,6 +6,7 @@ import ./hotel { Hotel, Refusal }
 import ./night_log
 import ./page { Page }
 import ./screens
+import ./tracing
 
 pub data Reply { lines: List<Text>, ends_game: Bool = false }
 
@@ -58,6 +59,7 @@ fn obey(edit hotel: Hotel, edit page: Page, command: Command) {
       breakfast.write(edit page, outcome)
       screens.look(edit page, hotel)
     }
+    :trace(thing) => tracing.write(edit page, hotel, thing)
     :help => screens.help(edit page)
     :quit => page.say("You slip out by the kitchen. Behind you, the work goes on.")
   }
@@ -71,6 +73,7 @@ fn misread_message(misread: Misread) -> Text {
     :not_a_floor(word) =>
       "\"{word}\" isn't a floor. The floors are cellar, lobby, 1, 2, 3 and attic."
     :not_a_guest(word) => "You don't know anyone called \"{word}\". Try: guests"
+    :not_a_thing(word) => "You can't see any \"{word}\". Try: look"
   }
 }
 

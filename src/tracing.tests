@@ -1,0 +1,28 @@
+fn trace_text(hotel: Hotel, thing: Thing) -> Text {
+  var page = Page.new()
+  write(edit page, hotel, thing)
+  page.lines.join("\n")
+}
+
+test "a belonging is traced from its arrival to its departure" {
+  var hotel = Hotel.new(1)
+  _ = hotel.ring()
+  expect trace_text(hotel, :carpetbag) == "The carpetbag has never been in the hotel."
+
+  hotel.accept(:vole, :second)
+  _ = hotel.pass_night()
+  expect trace_text(hotel, :carpetbag) == """
+    TRACE OF THE CARPETBAG
+      day 1              Its owner leaves it in the lobby, dusty.
+      night 1, evening   Hoist carries it up to the first floor.
+      night 1, evening   Hoist carries it up to the second floor.
+      day 2              It goes home from the second floor.
+    It's now out of the hotel, and dusty.
+    """
+}
+
+expect trace_text(Hotel.new(1), :cat) == """
+  TRACE OF THE CAT
+  It came with the hotel, shiny on the first floor.
+  It's now on the first floor, and shiny.
+  """
