@@ -50,7 +50,7 @@ fn judge(need: Need, stay: Stay, inventory: Inventory, chores: [Entry]) -> Verdi
   match need {
     :delivered | :lent(_) => {
       place = inventory.state(if need is :lent(thing) { thing } else { own }).place
-      Verdict { need, is_met: place == :on(stay.floor), finding: :place(place) }
+      Verdict { need, is_met: place.floor() == stay.floor, finding: :place(place) }
     }
     :made(wanted) => {
       condition = inventory.state(own).condition

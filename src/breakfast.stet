@@ -13,6 +13,18 @@ pub fn write(edit page: Page, outcome: Outcome) {
   )
 }
 
+pub fn write_prophecy(edit page: Page, foretold: [Bill]) {
+  page.say("Mrs Plumb peers into her teacup.")
+  if foretold.is_empty() {
+    page.say("\"I see no guests,\" she says, \"because you haven't accepted any.\"")
+  }
+
+  for bill in foretold {
+    page.say("{bill.stay.guest.title} would pay {bill.total}.")
+    write_verdicts(edit page, bill)
+  }
+}
+
 fn result_text(profit: Int) -> Text {
   "a {if profit < 0 { "loss" } else { "profit" }} of {profit.abs().with_noun("crown", "crowns")}"
 }

@@ -1,6 +1,7 @@
 // Turns a line that the player typed into a command.
 import ./guests { Guest }
 import ./house { Area, Floor, Shift, whole_house }
+import ./orders { Order }
 import ./things { Thing }
 
 pub type Command =
@@ -10,6 +11,8 @@ pub type Command =
   | assign(name: Text, area: Area?, shift: Shift?)
   | guests
   | accept(Guest, Floor)
+  | order(Thing, Order)
+  | foretell
   | night
   | trace(Thing)
   | help
@@ -31,6 +34,10 @@ pub table Verb | operands: Str         | summary: Str {
   assign       | "PORTER FLOORS SHIFT" | "set floors, shift or both: assign hoist lobby-2 dawn"
   guests       | ""                    | "list today's guests and their needs"
   accept       | "GUEST FLOOR"         | "give a guest a room for tonight: accept vole 1"
+  carry        | "THING FLOOR"         | "order: take a thing to any floor"
+  splash       | "THING"               | "order: make a thing wet"
+  lock         | "THING"               | "order: keep a thing from the porters tonight"
+  foretell     | ""                    | "order: learn which needs tonight would meet"
   night        | ""                    | "go to bed, and let the porters work"
   trace        | "THING"               | "follow a thing, porter by porter: trace cat"
   help         | ""                    | "show this page"
@@ -58,6 +65,10 @@ pub fn parse(line: Str) -> Command? {
     (:assign, [name, _, ..]) => parse_assignment(name, words[2..])
     (:guests, []) => :guests
     (:accept, [name, floor]) => :accept(read_guest(name), read_floor(floor))
+    (:carry, [thing, floor]) => :order(read_thing(thing), :carry_to(read_floor(floor)))
+    (:splash, [thing]) => :order(read_thing(thing), :splash)
+    (:lock, [thing]) => :order(read_thing(thing), :lock)
+    (:foretell, []) => :foretell
     (:night, []) => :night
     (:trace, [thing]) => :trace(read_thing(thing))
     (:help, _) => :help

@@ -34,3 +34,7 @@ test "a thing can be called by its full label" {
 }
 
 expect parse("trace dog") fails :not_a_thing("dog")
+expect parse("carry the cat to the attic") == :order(:cat, :carry_to(:attic))
+expect parse("splash cat") == :order(:cat, :splash)
+expect parse("lock cat") == :order(:cat, :lock)
+expect parse("carry cat") fails :usage(:carry)

@@ -4,6 +4,7 @@ import ./breakfast
 import ./commands { Command, Misread }
 import ./hotel { Hotel, Refusal }
 import ./night_log
+import ./orders { Objection }
 import ./page { Page }
 import ./screens
 import ./tracing
@@ -29,6 +30,7 @@ pub fn answer(edit hotel: Hotel, line: Str) -> Reply {
     message = match failure {
       Misread(misread) => misread_message(misread)
       Refusal(refusal) => refusal_message(refusal)
+      Objection(objection) => objection_message(objection)
     }
 
     // A message may quote the player's own words.
@@ -52,6 +54,14 @@ fn obey(edit hotel: Hotel, edit page: Page, command: Command) {
     :accept(guest, floor) => {
       hotel.accept(guest, floor)
       screens.check_in(edit page, hotel, guest, floor)
+    }
+    :order(thing, order) => {
+      entry = hotel.give_order(thing, order)
+      page.say("{tracing.order_text(entry, "the {thing.label}")} {screens.orders_left(hotel)}")
+    }
+    :foretell => {
+      breakfast.write_prophecy(edit page, hotel.foretell())
+      page.say(screens.orders_left(hotel))
     }
     :night => {
       outcome = hotel.pass_night()
@@ -81,7 +91,15 @@ fn refusal_message(refusal: Refusal) -> Text {
   match refusal {
     :no_such_porter(name) => "No porter called \"{name}\" works here. Try: staff"
     :not_at_desk(guest) => "{guest.title} isn't waiting at the desk. Try: guests"
+    :no_orders_left => "Mrs Plumb has had her orders for today, and has put her feet up."
     :no_room(floor) =>
       "There's no free room {floor.location()}. Floors 1, 2 and 3 have two rooms each."
+  }
+}
+
+fn objection_message(objection: Objection) -> Text {
+  match objection {
+    :not_here(thing) => "The {thing.label} isn't in the hotel."
+    :already_done(thing) => "Mrs Plumb looks at the {thing.label}, and then at you. It already is."
   }
 }

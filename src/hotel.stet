@@ -4,18 +4,20 @@ import ./bills { Bill }
 import ./chores { Night }
 import ./guests { Day, Guest, Stay }
 import ./house { Area, Floor, Shift }
-import ./inventory { Inventory }
+import ./inventory { Entry, Inventory }
 import ./morning
+import ./orders { Order }
 import ./porters { Agency, Porter }
-import ./things { State }
+import ./things { State, Thing }
 
 const opening_till = 30
 
-pub type Refusal = no_such_porter(Text) | not_at_desk(Guest) | no_room(Floor)
+pub type Refusal = no_such_porter(Text) | not_at_desk(Guest) | no_room(Floor) | no_orders_left
 
 pub type Hotel {
   pub readonly day: Day = 1,
   pub readonly till: Int = opening_till,  // It goes below zero if the hotel is in debt.
+  pub readonly orders_left: Int = orders.each_day,
   pub readonly inventory: Inventory,
   pub readonly porters: List<Porter> = [],
   pub readonly stays: List<Stay> = [],
@@ -24,6 +26,10 @@ pub type Hotel {
 }
   // No floor has more guests than rooms.
   claim every floor: Floor { @stays.count(stay => stay.floor == floor) <= floor.rooms }
+
+  // There are three orders a day, and only a new day brings more.
+  claim 0 <= @orders_left <= 3
+  claim every method { @orders_left <= old @orders_left or @day > old @day }
 
   // No porter ever leaves or changes habit.
   claim every method { all_stayed(old @porters, @porters) }
@@ -86,6 +92,30 @@ pub fn Hotel.accept(edit self, guest: Guest, floor: Floor) {
   }
 }
 
+// Has the housekeeper do something to a thing, and returns the journal's entry for it.
+pub fn Hotel.give_order(edit self, thing: Thing, order: Order) -> Entry {
+  claim if fails { identical(self, old self) } else { @orders_left == old @orders_left - 1 }
+
+  if @orders_left == 0 { fail Refusal.no_orders_left }
+  after = order.applied_to(thing, @inventory.state(thing))
+  @orders_left -= 1
+  @inventory.record(@day, :order, thing, after)
+}
+
+// Spends an order to learn what tonight's bills would be if nothing else changed.
+pub fn Hotel.foretell(edit self) -> List<Bill> {
+  claim if fails {
+    identical(self, old self)
+  } else {
+    identical(self, Hotel { ..old self, orders_left: old @orders_left - 1 })
+  }
+
+  if @orders_left == 0 { fail Refusal.no_orders_left }
+  @orders_left -= 1
+  var imagined = copy self
+  imagined.pass_night().bills
+}
+
 pub data Outcome { night: Night, bills: List<Bill> }
 
 pub fn Outcome.takings(self) -> Int { @bills.sum(bill => bill.total) }
@@ -98,6 +128,8 @@ pub fn Outcome.profit(self) -> Int { @takings() - @breakfasts() - @wages() }
 
 // Lets the porters work, settles the bills, sees the guests off and starts the next day.
 pub fn Hotel.pass_night(edit self) -> Outcome {
+  claim @day == old @day + 1 and @orders_left == 3
+
   // Each guest is billed once, and the till gets what they paid, less breakfasts and wages.
   claim result.bills.map(bill => bill.stay) == old @stays and @stays.is_empty()
   claim @till
@@ -114,6 +146,8 @@ pub fn Hotel.pass_night(edit self) -> Outcome {
 
   @till += outcome.profit()
   @day += 1
+  @orders_left = orders.each_day
+  morning.unlock_cabinets(edit @inventory, @day)
   morning.see_off(edit @inventory, @stays, @day)
   @stays = []
   outcome

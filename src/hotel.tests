@@ -63,3 +63,32 @@ test "guests leave with what's in the lobby or on their floor, and the rest stay
   expect hotel.inventory.state(:carpetbag).place
     == :on(if floor is :first { :lobby } else { :first })
 }
+
+test "there are three orders a day, and a pointless one isn't spent" {
+  var hotel = Hotel.new(1)
+  expect hotel.give_order(:fern, :splash) fails orders.Objection.already_done(:fern)
+  expect hotel.give_order(:tuba, :lock) fails orders.Objection.not_here(:tuba)
+
+  _ = hotel.give_order(:cat, :splash)
+  _ = hotel.give_order(:cat, :carry_to(:attic))
+  _ = hotel.foretell()
+  expect hotel.inventory.state(:cat) == State { place: :on(:attic), condition: :wet }
+  expect hotel.give_order(:cat, :lock) fails Refusal.no_orders_left
+  expect hotel.foretell() fails Refusal.no_orders_left
+
+  _ = hotel.pass_night()
+  expect hotel.orders_left == 3
+}
+
+test "a locked thing is safe from porters for one night, and still counts for a guest" {
+  var hotel = Hotel.new(1)
+  for _ in 0..2 { _ = hotel.ring() }
+  hotel.accept(:frond, :second)
+  _ = hotel.give_order(:fern, :carry_to(:second))
+  _ = hotel.give_order(:fern, :lock)
+  foretold = hotel.foretell()
+  outcome = hotel.pass_night()
+
+  expect outcome.takings() == 5 and outcome.bills == foretold
+  expect hotel.inventory.state(:fern) == State { place: :on(:second), condition: :wet }
+}

@@ -7,6 +7,8 @@ pub type Cause =
   | chore(porter: Size, Shift)  // A porter's id is their position in the order of hiring.
   | arrival
   | departure
+  | order
+  | unlocking
 
 pub data Entry { day: Int, cause: Cause, thing: Thing, before: State, after: State }
 
@@ -64,9 +66,9 @@ pub fn Inventory.record(edit self, day: Int, cause: Cause, thing: Thing, after: 
 
 pub fn Inventory.things_on(self, floor: Floor) -> List<Thing> {
   // A thing is listed for the floor that it's on, and so for no other.
-  claim every thing: Thing { result.has(thing) == (@state(thing).place == :on(floor)) }
+  claim every thing: Thing { result.has(thing) == (@state(thing).place.floor() == floor) }
 
-  Thing.all.filter(thing => @state(thing).place == :on(floor))
+  Thing.all.filter(thing => @state(thing).place.floor() == floor)
 }
 
 // Returns all that has happened to a thing, oldest first.

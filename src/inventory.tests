@@ -22,6 +22,6 @@ test "after any moves, each thing is on just the floor where it was last put" (
 
   for thing, place in places {
     floors = Floor.all.filter(floor => inventory.things_on(floor).has(thing))
-    expect floors == if place is :on(floor) { [floor] } else { [] }
+    expect floors == if place is :on(floor) | :locked(floor) { [floor] } else { [] }
   }
 }

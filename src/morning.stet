@@ -1,7 +1,16 @@
 // What happens to things in the morning, once the porters have stopped.
 import ./guests { Guest, Stay }
 import ./inventory { Inventory }
-import ./things { State }
+import ./things { State, Thing }
+
+pub fn unlock_cabinets(edit inventory: Inventory, day: Int) {
+  for thing in Thing.all {
+    state = inventory.state(thing)
+    if state.place is :locked(floor) {
+      _ = inventory.record(day, :unlocking, thing, State { ..state, place: :on(floor) })
+    }
+  }
+}
 
 // A belonging leaves if it's on its owner's floor, or in the lobby, from where it can be posted.
 // Anywhere else, it stays on as lost property.

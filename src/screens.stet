@@ -17,7 +17,9 @@ pub fn welcome(edit page: Page) {
 
 pub fn look(edit page: Page, hotel: Hotel) {
   page.heading("Day {hotel.day}")
-  page.say("Till: {hotel.till.with_noun("crown", "crowns")}. Porters: {hotel.porters.size}.")
+  page.say(
+    "Till: {hotel.till.with_noun("crown", "crowns")}. Porters: {hotel.porters.size}. {orders_left(hotel)}"
+  )
   for floor in Floor.all.reversed() {
     contents = hotel.stays.filter(stay => stay.floor == floor).map(stay => "[{stay.guest.title}]")
       + hotel.inventory.things_on(floor).map(thing => described(hotel, thing))
@@ -30,11 +32,14 @@ pub fn look(edit page: Page, hotel: Hotel) {
   guest_list(edit page, hotel)
 }
 
+pub fn orders_left(hotel: Hotel) -> Text { "Orders left: {hotel.orders_left}." }
+
 // Returns a thing as it is, or as it would arrive if it isn't in the hotel.
 fn described(hotel: Hotel, thing: Thing) -> Text {
   state = hotel.inventory.state(thing)
   condition = if state.place is :away { thing.first_condition } else { state.condition }
-  "{condition.name} {thing.label}{if thing.is_bag { " (a bag)" } else { "" }}"
+  lock = if state.place is :locked(_) { " (locked up)" } else { "" }
+  "{condition.name} {thing.label}{if thing.is_bag { " (a bag)" } else { "" }}{lock}"
 }
 
 pub fn guest_list(edit page: Page, hotel: Hotel) {

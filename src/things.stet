@@ -3,11 +3,22 @@ import ./house { Floor }
 
 pub type Condition = dusty | wet | shiny | warm | ringing | bagged
 
-pub type Place = on(Floor) | away
+pub type Place =
+  | on(Floor)
+  // In that floor's glass cabinet, where guests can see it and porters can't reach.
+  | locked(Floor)
+  | away
+
+pub fn Place.floor(self) -> Floor? {
+  match self {
+    :on(floor) | :locked(floor) => floor
+    :away => none
+  }
+}
 
 pub fn Place.title(self) -> Text {
   match self {
-    :on(floor) => floor.title
+    :on(floor) | :locked(floor) => floor.title
     :away => "the street"
   }
 }
@@ -15,6 +26,7 @@ pub fn Place.title(self) -> Text {
 pub fn Place.location(self) -> Text {
   match self {
     :on(floor) => floor.location()
+    :locked(floor) => "locked up {floor.location()}"
     :away => "out of the hotel"
   }
 }

@@ -28,7 +28,7 @@ pub fn write(edit page: Page, hotel: Hotel, thing: Thing) {
 fn time_of(entry: Entry) -> Text {
   match entry.cause {
     :chore(_, shift) => "night {entry.day}, {shift.name}"
-    :arrival | :departure => "day {entry.day}"
+    :arrival | :departure | :order | :unlocking => "day {entry.day}"
   }
 }
 
@@ -37,5 +37,16 @@ fn event(entry: Entry, hotel: Hotel) -> Text {
     :chore(id, _) => "{hotel.porters[id].name} {night_log.deed(hotel.porters[id].habit, entry)}."
     :arrival => "Its owner leaves it {entry.after.place.location()}, {entry.after.condition.name}."
     :departure => "It goes home from {entry.before.place.title()}."
+    :order => order_text(entry, "it")
+    :unlocking => "Mrs Plumb lets it out of the cabinet."
+  }
+}
+
+pub fn order_text(entry: Entry, object: Str) -> Text {
+  if entry.after.place == entry.before.place { return "Mrs Plumb empties a jug over {object}." }
+  if entry.after.place is :locked(floor) {
+    "Mrs Plumb locks {object} in the glass cabinet {floor.location()}."
+  } else {
+    "Mrs Plumb carries {object} to {entry.after.place.title()}."
   }
 }

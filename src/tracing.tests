@@ -1,3 +1,5 @@
+import ./orders
+
 fn trace_text(hotel: Hotel, thing: Thing) -> Text {
   var page = Page.new()
   write(edit page, hotel, thing)
@@ -26,3 +28,20 @@ expect trace_text(Hotel.new(1), :cat) == """
   It came with the hotel, shiny on the first floor.
   It's now on the first floor, and shiny.
   """
+
+test "the housekeeper's work is traced too" {
+  var hotel = Hotel.new(1)
+  for order in [orders.Order.carry_to(:third), :lock, :splash] { _ = hotel.give_order(:cat, order) }
+  _ = hotel.pass_night()
+
+  expect trace_text(hotel, :cat) == """
+    TRACE OF THE CAT
+    It came with the hotel, shiny on the first floor.
+      day 1              Mrs Plumb carries it to the third floor.
+      day 1              Mrs Plumb locks it in the glass cabinet on the third
+                         floor.
+      day 1              Mrs Plumb empties a jug over it.
+      day 2              Mrs Plumb lets it out of the cabinet.
+    It's now on the third floor, and wet.
+    """
+}
