@@ -1,8 +1,9 @@
 // Tells the player what each guest found in the morning, and what the night earned.
 import ./bills { Bill, Verdict }
-import ./hotel { Outcome }
+import ./hotel { Hotel, Outcome }
 import ./page { Page }
 import ./screens
+import ./tracing
 
 pub fn write(edit page: Page, outcome: Outcome) {
   page.heading("Breakfast")
@@ -11,6 +12,28 @@ pub fn write(edit page: Page, outcome: Outcome) {
   page.say(
     "Takings {outcome.takings()}, breakfasts {outcome.breakfasts()}, wages {outcome.wages()}: {result_text(outcome.profit())}."
   )
+}
+
+// Tells of what has changed in the hotel since the bills were paid.
+pub fn write_news(edit page: Page, outcome: Outcome, hotel: Hotel) {
+  page.gap()
+  for stay in outcome.night.stays {
+    thing = stay.guest.belonging
+    place = hotel.inventory.state(thing).place
+    if place is not :away {
+      page.say("{stay.guest.title} leaves without the {thing.label}, which is {place.location()}.")
+    }
+  }
+
+  for entry in outcome.weather {
+    page.say(tracing.weather_text(entry, "the {entry.thing.label}"))
+  }
+
+  if outcome.summoned is some(porter) {
+    page.gap()
+    page.say("The desk bell rang in the night. It doesn't care who rings it.")
+    screens.arrival(edit page, porter)
+  }
 }
 
 pub fn write_prophecy(edit page: Page, foretold: [Bill]) {

@@ -1,5 +1,3 @@
-import ./hotel { Hotel }
-
 test "breakfast says what each guest found, and adds up the night" {
   var hotel = Hotel.new(1), page = Page.new()
   _ = hotel.ring()
@@ -23,5 +21,22 @@ test "breakfast says what each guest found, and adds up the night" {
       no  the fern on my floor (it's in the lobby)
 
     Takings 18, breakfasts 12, wages 4: a profit of 2 crowns.
+    """
+}
+
+test "the morning's news has lost property and the weather" {
+  var hotel = Hotel.new(1), page = Page.new()
+  hotel.accept(:vole, :first)
+  _ = hotel.give_order(:carpetbag, :carry_to(:attic))
+  _ = hotel.give_order(:cat, :carry_to(:cellar))
+  _ = hotel.give_order(:kettle, :carry_to(:first))
+  outcome = hotel.pass_night()
+  write_news(edit page, outcome, hotel)
+
+  expect page.lines.join("\n") == """
+    Miss Vole leaves without the carpetbag, which is in the attic.
+    Dust settles on the kettle, no longer warm.
+    The boiler warms the cat.
+    The roof leaks on the carpetbag.
     """
 }

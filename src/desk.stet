@@ -67,6 +67,7 @@ fn obey(edit hotel: Hotel, edit page: Page, command: Command) {
       outcome = hotel.pass_night()
       night_log.write(edit page, outcome.night)
       breakfast.write(edit page, outcome)
+      breakfast.write_news(edit page, outcome, hotel)
       screens.look(edit page, hotel)
     }
     :trace(thing) => tracing.write(edit page, hotel, thing)

@@ -116,7 +116,12 @@ pub fn Hotel.foretell(edit self) -> List<Bill> {
   imagined.pass_night().bills
 }
 
-pub data Outcome { night: Night, bills: List<Bill> }
+pub data Outcome {
+  night: Night,
+  bills: List<Bill>,
+  weather: List<Entry>,
+  summoned: Porter?,  // The porter who came because another one struck the bell.
+}
 
 pub fn Outcome.takings(self) -> Int { @bills.sum(bill => bill.total) }
 
@@ -139,16 +144,27 @@ pub fn Hotel.pass_night(edit self) -> Outcome {
       - 2 * (old @porters).size
 
   night = chores.work_night(edit @inventory, @porters, @stays, @day)
-  outcome = Outcome {
-    bills: @stays.map(stay => bills.bill_for(stay, @inventory, night.chores)),
-    night,
-  }
+  paid = @stays.map(stay => bills.bill_for(stay, @inventory, night.chores))
 
-  @till += outcome.profit()
   @day += 1
   @orders_left = orders.each_day
   morning.unlock_cabinets(edit @inventory, @day)
   morning.see_off(edit @inventory, @stays, @day)
   @stays = []
+  weather = morning.apply_weather(edit @inventory, @day)
+
+  // One porter answers however often the bell was struck, or the staff would grow exponentially.
+  summoned: Porter? = if was_bell_struck(night) { @ring() } else { none }
+
+  outcome = Outcome { night, bills: paid, weather, summoned }
+  @till += outcome.profit()
   outcome
+}
+
+fn was_bell_struck(night: Night) -> Bool {
+  night.chores.any(
+    chore => chore.thing is :bell
+      and chore.before.condition is not :ringing
+      and chore.after.condition is :ringing
+  )
 }

@@ -1,5 +1,6 @@
 import ./house { whole_house }
 import ./porters { Habit }
+import ./things
 
 test "the first three porters are the same in every game" (seed: Int) {
   var hotel = Hotel.new(seed)
@@ -91,4 +92,33 @@ test "a locked thing is safe from porters for one night, and still counts for a 
 
   expect outcome.takings() == 5 and outcome.bills == foretold
   expect hotel.inventory.state(:fern) == State { place: :on(:second), condition: :wet }
+}
+
+test "each morning the attic wets and the cellar warms, and warmth fades elsewhere" {
+  var hotel = Hotel.new(1)
+  _ = hotel.give_order(:cat, :carry_to(:attic))
+  _ = hotel.give_order(:piano, :carry_to(:cellar))
+  _ = hotel.give_order(:kettle, :carry_to(:lobby))
+
+  expect hotel.pass_night().weather.map(entry => (entry.thing, entry.after.condition))
+    == [(Thing.kettle, things.Condition.dusty), (:cat, :wet), (:piano, :warm)]
+}
+
+test "a porter who strikes the desk bell summons another, who isn't paid for that night" {
+  var hotel = Hotel.new(1)
+  for _ in 0..13 {
+    _ = hotel.assign(hotel.ring().name, Area.between(:attic, :attic), none)
+  }
+
+  for name in ["suds", "buffle", "clang"] {
+    _ = hotel.assign(name, Area.between(:lobby, :lobby), none)
+  }
+
+  outcome = hotel.pass_night()
+
+  expect outcome.summoned?.name == "Hoist-2" and hotel.porters.size == 14
+  expect outcome.wages() == 26
+
+  _ = hotel.give_order(:bell, :lock)
+  expect hotel.pass_night().summoned is none and hotel.porters.size == 14
 }

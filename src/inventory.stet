@@ -9,6 +9,7 @@ pub type Cause =
   | departure
   | order
   | unlocking
+  | weather
 
 pub data Entry { day: Int, cause: Cause, thing: Thing, before: State, after: State }
 

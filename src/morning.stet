@@ -1,7 +1,8 @@
 // What happens to things in the morning, once the porters have stopped.
 import ./guests { Guest, Stay }
-import ./inventory { Inventory }
-import ./things { State, Thing }
+import ./house { Floor }
+import ./inventory { Entry, Inventory }
+import ./things { Condition, State, Thing }
 
 pub fn unlock_cabinets(edit inventory: Inventory, day: Int) {
   for thing in Thing.all {
@@ -21,4 +22,25 @@ pub fn see_off(edit inventory: Inventory, stays: [Stay], day: Int) {
       _ = inventory.record(day, :departure, guest.belonging, State { ..state, place: :away })
     }
   }
+}
+
+// The roof leaks and the boiler is lit. Elsewhere, things cool down or fall silent.
+table weathered(floor: Floor, condition: Condition) -> Condition {
+  :attic  | _                 => :wet
+  :cellar | _                 => :warm
+  _       | :warm or :ringing => :dusty
+  _       | _                 => condition
+}
+
+// Returns the entries that this adds to the journal.
+pub fn apply_weather(edit inventory: Inventory, day: Int) -> List<Entry> {
+  var changes = List<Entry>()
+  for thing in Thing.all {
+    state = inventory.state(thing)
+    floor = state.place.floor() else continue
+    after = State { ..state, condition: weathered(floor, state.condition) }
+    if after != state { changes.push(inventory.record(day, :weather, thing, after)) }
+  }
+
+  changes
 }

@@ -36,7 +36,7 @@ pub data State { place: Place, condition: Condition }
 // The player calls a thing by its case's name. The hotel's own things start on a floor.
 pub table Thing | label: Str = name | first_condition: Condition | first_place: Place = :away
     | is_bag: Bool = false {
-  kettle    | _                | :dusty | :on(:cellar)
+  kettle    | _                | :warm  | :on(:cellar)
   bell      | "desk bell"      | :dusty | :on(:lobby)
   fern      | _                | :wet   | :on(:lobby)
   cat       | _                | :shiny | :on(:first)

@@ -28,7 +28,7 @@ pub fn write(edit page: Page, hotel: Hotel, thing: Thing) {
 fn time_of(entry: Entry) -> Text {
   match entry.cause {
     :chore(_, shift) => "night {entry.day}, {shift.name}"
-    :arrival | :departure | :order | :unlocking => "day {entry.day}"
+    :arrival | :departure | :order | :unlocking | :weather => "day {entry.day}"
   }
 }
 
@@ -39,6 +39,7 @@ fn event(entry: Entry, hotel: Hotel) -> Text {
     :departure => "It goes home from {entry.before.place.title()}."
     :order => order_text(entry, "it")
     :unlocking => "Mrs Plumb lets it out of the cabinet."
+    :weather => weather_text(entry, "it")
   }
 }
 
@@ -48,5 +49,13 @@ pub fn order_text(entry: Entry, object: Str) -> Text {
     "Mrs Plumb locks {object} in the glass cabinet {floor.location()}."
   } else {
     "Mrs Plumb carries {object} to {entry.after.place.title()}."
+  }
+}
+
+pub fn weather_text(entry: Entry, object: Str) -> Text {
+  match entry.after.condition {
+    :wet => "The roof leaks on {object}."
+    :warm => "The boiler warms {object}."
+    else => "Dust settles on {object}, no longer {entry.before.condition.name}."
   }
 }
