@@ -7,13 +7,15 @@ import ./things { Condition, Place, Thing }
 // Money is in whole crowns.
 pub const tip = 4  // A guest adds this if every need was met.
 pub const breakfast_cost = 4
-pub const nightly_wage = 2
+pub const nightly_wage = 1
 
+// What a direct order can do by itself pays less than what takes porters.
 pub table fee(need: Need) -> Size {
-  :spared(_) or :quiet(_)                          => 3
-  :delivered or :near(_) or :lent(_) or :bustle(_) => 5
-  :made(_)                                         => 6
-  :passed(_)                                       => 8
+  :spared(_) or :quiet(_) => 2
+  :delivered or :lent(_)  => 4
+  :near(_) or :made(:wet) => 5
+  :bustle(_)              => 7
+  :made(_) or :passed(_)  => 9
 }
 
 // What a guest saw when they looked into a need.

@@ -38,8 +38,8 @@ fn on_second(guest: Guest, states: [(Thing, Floor, Condition)], chores: [Entry] 
 test "a guest pays for each need that was met, and tips if they all were" {
   expect on_second(:ague, [(:satchel, :lobby, :warm), (:cat, :second, :wet)]).total == 0
   expect on_second(:ague, [(:satchel, :third, :wet)]).met() == [:spared(:wet)]
-  expect on_second(:ague, [(:satchel, :second, :wet), (:cat, :second, :warm)]).total == 5 + 5
-  expect on_second(:ague, [(:satchel, :second, :warm)]).total == 5 + 5 + 3 + 4
+  expect on_second(:ague, [(:satchel, :second, :wet), (:cat, :second, :warm)]).total == 4 + 5
+  expect on_second(:ague, [(:satchel, :second, :warm)]).total == 4 + 5 + 2 + 4
 }
 
 test "a belonging's condition counts wherever it is, and a loan has to be on the guest's floor" {

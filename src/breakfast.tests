@@ -7,20 +7,20 @@ test "breakfast says what each guest found, and adds up the night" {
   hotel.accept(:frond, :third)
   write(edit page, hotel.pass_night())
 
-  expect hotel.till == 30 + 2
+  expect hotel.till == 30 + 5
   expect page.lines.join("\n") == """
     BREAKFAST
-    Miss Vole is enchanted, and pays 12, including a tip of 4.
-      +5  my carpetbag on my floor
-      +3  no chores on my floor in the midnight shift
-    Colonel Bluster sighs and pays 6.
-      +6  my helmet shiny
+    Miss Vole is enchanted, and pays 10, including a tip of 4.
+      +4  my carpetbag on my floor
+      +2  no chores on my floor in the midnight shift
+    Colonel Bluster sighs and pays 9.
+      +9  my helmet shiny
       no  at least 2 chores on my floor (I counted 0)
     Dr Frond eats, glares and pays nothing.
       no  my orchid wet (it's shiny)
       no  the fern on my floor (it's in the lobby)
 
-    Takings 18, breakfasts 12, wages 4: a profit of 2 crowns.
+    Takings 19, breakfasts 12, wages 2: a profit of 5 crowns.
     """
 }
 

@@ -141,7 +141,7 @@ pub fn Hotel.pass_night(edit self) -> Outcome {
     == old @till
       + result.bills.sum(bill => bill.total)
       - 4 * (old @stays).size
-      - 2 * (old @porters).size
+      - (old @porters).size
 
   night = chores.work_night(edit @inventory, @porters, @stays, @day)
   paid = @stays.map(stay => bills.bill_for(stay, @inventory, night.chores))

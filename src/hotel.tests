@@ -90,7 +90,7 @@ test "a locked thing is safe from porters for one night, and still counts for a 
   foretold = hotel.foretell()
   outcome = hotel.pass_night()
 
-  expect outcome.takings() == 5 and outcome.bills == foretold
+  expect outcome.takings() == 4 and outcome.bills == foretold
   expect hotel.inventory.state(:fern) == State { place: :on(:second), condition: :wet }
 }
 
@@ -117,7 +117,7 @@ test "a porter who strikes the desk bell summons another, who isn't paid for tha
   outcome = hotel.pass_night()
 
   expect outcome.summoned?.name == "Hoist-2" and hotel.porters.size == 14
-  expect outcome.wages() == 26
+  expect outcome.wages() == 13
 
   _ = hotel.give_order(:bell, :lock)
   expect hotel.pass_night().summoned is none and hotel.porters.size == 14
