@@ -1,5 +1,6 @@
 // Tells the player what each guest found in the morning, and what the night earned.
 import ./bills { Bill, Verdict }
+import ./guide
 import ./hotel { Hotel, Outcome }
 import ./page { Page }
 import ./screens
@@ -34,6 +35,24 @@ pub fn write_news(edit page: Page, outcome: Outcome, hotel: Hotel) {
     page.say("The desk bell rang in the night. It doesn't care who rings it.")
     screens.arrival(edit page, porter)
   }
+
+  if outcome.reviewed_profit is some(profit) { write_review(edit page, profit) }
+}
+
+fn write_review(edit page: Page, profit: Int) {
+  review = guide.review(profit)
+  page.heading("The Hotel Guide")
+  page.say(
+    "The week ends with {result_text(profit)}: {review.stars().with_noun("star", "stars")} out of 5."
+  )
+  page.item("  {"*".repeat(review.stars()).pad_end(5, '.')}  ", "\"{review.remarks}\"")
+  page.say(
+    if review is :five_stars {
+      "You have won. Nobody can get the porters to understand this, so play on as long as you like."
+    } else {
+      "The inspector will be back next week. So will the porters, who never left."
+    }
+  )
 }
 
 pub fn write_prophecy(edit page: Page, foretold: [Bill]) {

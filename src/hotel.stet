@@ -3,6 +3,7 @@ import random
 import ./bills { Bill }
 import ./chores { Night }
 import ./guests { Day, Guest, Stay }
+import ./guide
 import ./house { Area, Floor, Shift }
 import ./inventory { Entry, Inventory }
 import ./morning
@@ -17,6 +18,7 @@ pub type Refusal = no_such_porter(Text) | not_at_desk(Guest) | no_room(Floor) | 
 pub type Hotel {
   pub readonly day: Day = 1,
   pub readonly till: Int = opening_till,  // It goes below zero if the hotel is in debt.
+  pub readonly week_profit: Int = 0,
   pub readonly orders_left: Int = orders.each_day,
   pub readonly inventory: Inventory,
   pub readonly porters: List<Porter> = [],
@@ -120,7 +122,8 @@ pub data Outcome {
   night: Night,
   bills: List<Bill>,
   weather: List<Entry>,
-  summoned: Porter?,  // The porter who came because another one struck the bell.
+  summoned: Porter?,             // The porter who came because another one struck the bell.
+  reviewed_profit: Int? = none,  // The week's profit, if this night ended a week.
 }
 
 pub fn Outcome.takings(self) -> Int { @bills.sum(bill => bill.total) }
@@ -156,8 +159,13 @@ pub fn Hotel.pass_night(edit self) -> Outcome {
   // One porter answers however often the bell was struck, or the staff would grow exponentially.
   summoned: Porter? = if was_bell_struck(night) { @ring() } else { none }
 
-  outcome = Outcome { night, bills: paid, weather, summoned }
+  var outcome = Outcome { night, bills: paid, weather, summoned }
   @till += outcome.profit()
+  @week_profit += outcome.profit()
+  if guide.night_of_week(night.day) == guide.nights_in_week {
+    outcome.reviewed_profit = replace(edit @week_profit, 0)
+  }
+
   outcome
 }
 

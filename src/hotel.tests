@@ -122,3 +122,12 @@ test "a porter who strikes the desk bell summons another, who isn't paid for tha
   _ = hotel.give_order(:bell, :lock)
   expect hotel.pass_night().summoned is none and hotel.porters.size == 14
 }
+
+test "every seventh night is followed by a review of that week alone" {
+  var hotel = Hotel.new(1)
+  for profit in [-7, -14] {
+    _ = hotel.ring()
+    for _ in 0..6 { expect hotel.pass_night().reviewed_profit is none }
+    expect hotel.pass_night().reviewed_profit == profit
+  }
+}

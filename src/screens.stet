@@ -2,6 +2,7 @@
 import ./bills
 import ./commands { Verb }
 import ./guests { Guest, Need }
+import ./guide
 import ./hotel { Hotel }
 import ./house { Floor, Shift }
 import ./page { Page }
@@ -17,6 +18,10 @@ pub fn welcome(edit page: Page) {
 
 pub fn look(edit page: Page, hotel: Hotel) {
   page.heading("Day {hotel.day}")
+  nights_left = guide.nights_in_week - guide.night_of_week(hotel.day) + 1
+  page.say(
+    "This week's profit: {hotel.week_profit} of the {guide.profit_for_five_stars} for five stars, with {nights_left.with_noun("night", "nights")} to go."
+  )
   page.say(
     "Till: {hotel.till.with_noun("crown", "crowns")}. Porters: {hotel.porters.size}. {orders_left(hotel)}"
   )
