@@ -15,6 +15,7 @@ pub type Command =
   | foretell
   | night
   | trace(Thing)
+  | rules
   | help
   | quit
 
@@ -31,18 +32,21 @@ pub table Verb | operands: Str         | summary: Str {
   look         | ""                    | "see the hotel"
   ring         | ""                    | "ring for another porter, who stays forever"
   staff        | ""                    | "list the porters and their habits"
-  assign       | "PORTER FLOORS SHIFT" | "set floors, shift or both: assign hoist lobby-2 dawn"
+  assign       | "PORTER FLOORS SHIFT" | "set a porter's floors, shift or both"
   guests       | ""                    | "list today's guests and their needs"
-  accept       | "GUEST FLOOR"         | "give a guest a room for tonight: accept vole 1"
+  accept       | "GUEST FLOOR"         | "give a guest a room for tonight"
   carry        | "THING FLOOR"         | "order: take a thing to any floor"
   splash       | "THING"               | "order: make a thing wet"
   lock         | "THING"               | "order: keep a thing from the porters tonight"
   foretell     | ""                    | "order: learn which needs tonight would meet"
   night        | ""                    | "go to bed, and let the porters work"
-  trace        | "THING"               | "follow a thing, porter by porter: trace cat"
+  trace        | "THING"               | "follow a thing, porter by porter"
+  rules        | ""                    | "learn how the hotel works"
   help         | ""                    | "show this page"
   quit         | ""                    | "leave the hotel"
 }
+
+pub fn Verb.usage(self) -> Text { "{@name} {@operands}".trim_end() }
 
 // These are skipped, so that "accept Miss Vole on the first floor" works too.
 fn is_filler(word: Str) -> Bool {
@@ -71,6 +75,7 @@ pub fn parse(line: Str) -> Command? {
     (:foretell, []) => :foretell
     (:night, []) => :night
     (:trace, [thing]) => :trace(read_thing(thing))
+    (:rules, []) => :rules
     (:help, _) => :help
     (:quit, []) => :quit
     else => fail Misread.usage(verb)

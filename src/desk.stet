@@ -3,6 +3,7 @@ import printf
 import ./breakfast
 import ./commands { Command, Misread }
 import ./hotel { Hotel, Refusal }
+import ./manual
 import ./night_log
 import ./orders { Objection }
 import ./page { Page }
@@ -13,8 +14,9 @@ pub data Reply { lines: List<Text>, ends_game: Bool = false }
 
 pub fn greet(hotel: Hotel) -> List<Text> {
   var page = Page.new()
-  screens.welcome(edit page)
+  manual.welcome(edit page)
   screens.look(edit page, hotel)
+  manual.first_steps(edit page)
   page.gap()
   page.lines
 }
@@ -71,7 +73,8 @@ fn obey(edit hotel: Hotel, edit page: Page, command: Command) {
       screens.look(edit page, hotel)
     }
     :trace(thing) => tracing.write(edit page, hotel, thing)
-    :help => screens.help(edit page)
+    :rules => manual.rules(edit page)
+    :help => manual.help(edit page)
     :quit => page.say("You slip out by the kitchen. Behind you, the work goes on.")
   }
 }
@@ -79,8 +82,8 @@ fn obey(edit hotel: Hotel, edit page: Page, command: Command) {
 fn misread_message(misread: Misread) -> Text {
   match misread {
     :unknown_command(word) => "Nobody here knows how to \"{word}\". Try: help"
-    :usage(verb) => "Write it like this: {verb.name} {verb.operands} ({verb.summary})"
-    :not_a_posting(word) => "\"{word}\" isn't a floor or a shift. The floors are cellar, lobby, 1, 2, 3 and attic, a range such as lobby-2, or all. The shifts are evening, midnight and dawn."
+    :usage(verb) => "Write it like this: {verb.usage()} ({verb.summary})"
+    :not_a_posting(word) => "\"{word}\" isn't a floor or a shift. {manual.postings}"
     :not_a_floor(word) =>
       "\"{word}\" isn't a floor. The floors are cellar, lobby, 1, 2, 3 and attic."
     :not_a_guest(word) => "You don't know anyone called \"{word}\". Try: guests"

@@ -91,7 +91,7 @@ fn write_roll_call(edit page: Page, night: Night) {
     if entry.cause is :chore(id, _) { counts[id] += 1 }
   }
 
-  for (label, count) in [("Out of actions", chores.actions_each_shift), ("Never set off", 0)] {
+  for (label, count) in [("Out of actions", chores.actions_each_shift), ("Did nothing", 0)] {
     var names = List<Text>()
     for id, porter in night.porters {
       if counts[id] == count { names.push(porter.name) }

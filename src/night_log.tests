@@ -29,7 +29,7 @@ test "a circular chore is told once, with a count of its laps" {
                 Round it goes again, 3 times more.
 
     Out of actions: Buffle and Drizzle.
-    Never set off: Hoist.
+    Did nothing: Hoist.
     """
 }
 

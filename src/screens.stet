@@ -1,6 +1,5 @@
 // The pages that the player can ask to see.
 import ./bills
-import ./commands { Verb }
 import ./guests { Guest, Need }
 import ./guide
 import ./hotel { Hotel }
@@ -8,13 +7,6 @@ import ./house { Floor, Shift }
 import ./page { Page }
 import ./porters { Porter }
 import ./things { Thing }
-
-pub fn welcome(edit page: Page) {
-  page.heading("Ring for Another Porter")
-  page.say(
-    "Your aunt has left you a hotel, a housekeeper and a desk bell. The note tied to the bell says: \"They are all very good. They do not stop.\""
-  )
-}
 
 pub fn look(edit page: Page, hotel: Hotel) {
   page.heading("Day {hotel.day}")
@@ -113,11 +105,4 @@ pub fn arrival(edit page: Page, porter: Porter) {
 
 pub fn posting(porter: Porter) -> Text {
   "{porter.name} has the {porter.shift.name} shift: {porter.area.title()}."
-}
-
-pub fn help(edit page: Page) {
-  page.heading("Commands")
-  for verb in Verb.all {
-    page.item("  {"{verb.name} {verb.operands}".pad_end(28)}", verb.summary)
-  }
 }
