@@ -5,10 +5,11 @@ import ./chores { Night }
 import ./guests { Day, Guest, Stay }
 import ./guide
 import ./house { Area, Floor, Shift }
-import ./inventory { Entry, Inventory }
+import ./inventory { Entry, Inventory, is_extended }
 import ./morning
 import ./orders { Order }
 import ./porters { Agency, Porter }
+import ./rulebook
 import ./things { State, Thing }
 
 const opening_till = 30
@@ -35,6 +36,29 @@ pub type Hotel {
 
   // No porter ever leaves or changes habit.
   claim every method { all_stayed(old @porters, @porters) }
+
+  // History is never rewritten, and whatever is done, no chore is added that a habit didn't call
+  // for.
+  claim every method {
+    is_extended(old @inventory.journal, @inventory.journal)
+      and has_only_proper_chores(
+        @inventory.journal,
+        (old @inventory.journal).size,
+        old @porters,
+        old @stays,
+      )
+  }
+
+spec fn has_only_proper_chores(
+  journal: [Entry],
+  from: Int,
+  porters: [Porter],
+  stays: [Stay],
+) -> Bool {
+  every at in from..journal.size {
+    journal[at].cause is not :chore(_, _) or chores.is_proper_chore(journal[at], porters, stays)
+  }
+}
 
 spec fn all_stayed(before: [Porter], after: [Porter]) -> Bool {
   before.size <= after.size and every id, porter in before {
@@ -136,6 +160,7 @@ pub fn Outcome.profit(self) -> Int { @takings() - @breakfasts() - @wages() }
 
 // Lets the porters work, settles the bills, sees the guests off and starts the next day.
 pub fn Hotel.pass_night(edit self) -> Outcome {
+  claim every id in 0..(old @porters).size { rulebook.chores_by(result.night.chores, id) <= 4 }
   claim @day == old @day + 1 and @orders_left == 3
 
   // Each guest is billed once, and the till gets what they paid, less breakfasts and wages.

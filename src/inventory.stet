@@ -19,6 +19,10 @@ pub spec fn state_after(journal: [Entry], thing: Thing) -> State {
   if last.thing == thing { last.after } else { state_after(journal[..journal.size - 1], thing) }
 }
 
+pub spec fn is_extended(before: [Entry], after: [Entry]) -> Bool {
+  before.size <= after.size and every at, entry in before { after[at] == entry }
+}
+
 pub type Inventory {
   pub readonly journal: List<Entry> = [],
   latest: Map<Thing, Size> = Map(),  // The position of each thing's last entry.

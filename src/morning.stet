@@ -1,11 +1,20 @@
 // What happens to things in the morning, once the porters have stopped.
 import ./guests { Guest, Stay }
 import ./house { Floor }
-import ./inventory { Entry, Inventory }
+import ./inventory { Entry, Inventory, is_extended }
 import ./things { Condition, State, Thing }
 
+spec fn adds_no_chores(before: [Entry], after: [Entry]) -> Bool {
+  is_extended(before, after)
+    and every at in before.size..after.size { after[at].cause is not :chore(_, _) }
+}
+
 pub fn unlock_cabinets(edit inventory: Inventory, day: Int) {
+  claim adds_no_chores(old inventory.journal, inventory.journal)
+
   for thing in Thing.all {
+    invariant adds_no_chores(old inventory.journal, inventory.journal)
+
     state = inventory.state(thing)
     if state.place is :locked(floor) {
       _ = inventory.record(day, :unlocking, thing, State { ..state, place: :on(floor) })
@@ -16,7 +25,11 @@ pub fn unlock_cabinets(edit inventory: Inventory, day: Int) {
 // A belonging leaves if it's on its owner's floor, or in the lobby, from where it can be posted.
 // Anywhere else, it stays on as lost property.
 pub fn see_off(edit inventory: Inventory, stays: [Stay], day: Int) {
+  claim adds_no_chores(old inventory.journal, inventory.journal)
+
   for guest in Guest.all {
+    invariant adds_no_chores(old inventory.journal, inventory.journal)
+
     state = inventory.state(guest.belonging)
     if state.place is :on(floor) and (floor is :lobby or stays.has(Stay { guest, floor })) {
       _ = inventory.record(day, :departure, guest.belonging, State { ..state, place: :away })
@@ -34,8 +47,12 @@ table weathered(floor: Floor, condition: Condition) -> Condition {
 
 // Returns the entries that this adds to the journal.
 pub fn apply_weather(edit inventory: Inventory, day: Int) -> List<Entry> {
+  claim adds_no_chores(old inventory.journal, inventory.journal)
+
   var changes = List<Entry>()
   for thing in Thing.all {
+    invariant adds_no_chores(old inventory.journal, inventory.journal)
+
     state = inventory.state(thing)
     floor = state.place.floor() else continue
     after = State { ..state, condition: weathered(floor, state.condition) }
