@@ -59,7 +59,8 @@ fn obey(edit hotel: Hotel, edit page: Page, command: Command) {
     }
     :order(thing, order) => {
       entry = hotel.give_order(thing, order)
-      page.say("{tracing.order_text(entry, "the {thing.label}")} {screens.orders_left(hotel)}")
+      page.say(tracing.order_text(entry, "the {thing.label}"))
+      page.say(screens.orders_left(hotel))
     }
     :foretell => {
       breakfast.write_prophecy(edit page, hotel.foretell())

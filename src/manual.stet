@@ -46,7 +46,7 @@ pub fn rules(edit page: Page) {
   )
   bullet(
     edit page,
-    "A porter sees only their own floors, and goes for whatever was disturbed last. Carrying is one flight of stairs for each action.",
+    "A porter sees only their own floors, and goes for whatever was brought in, moved or changed last. Carrying is one flight of stairs for each action.",
   )
   bullet(edit page, "A bag is attended once it's on its owner's floor. Anything bagged is a bag.")
 
