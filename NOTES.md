@@ -13,3 +13,17 @@
 5. Every thing is in exactly one place, and its trace leads there with no gaps, naming who did each step.
 6. A guest pays for the needs that were met, however that came about, and for no others.
 7. I get three direct orders a day, and a command that's refused costs me nothing.
+
+## Other rules that a player would notice
+The game's `rules` page gives the rest.
+- Hoist, Buffle and Drizzle always come first, and the other ten habits in an order set by the seed. After that come cousins, such as Hoist-2, without limit.
+- A new porter starts on all floors in the evening. Every porter always has one shift and one unbroken range of floors, so nobody can be sent off duty.
+- Nothing is carried up from the attic or down from the cellar, and such a thing doesn't set a carrier off.
+- A porter's bell counts too: if the desk bell is struck in the night, one porter arrives in the morning, however often it was struck. The player can ring it wherever it is.
+- Four guests call each day, and all twenty call once in five days. Turning one away is free. A booking can't be changed.
+- A guest who returns for lost property finds it where and as it is. Otherwise a belonging always arrives in the same condition.
+- A locked thing is out of every porter's reach until the morning, or until it's carried, and still counts for the guests on its floor.
+- The housekeeper's orders aren't chores, so they count toward no guest's need for bustle, quiet or handling.
+- An order that would change nothing is refused. Unused orders aren't carried over.
+- The till starts at 30 crowns and may go below zero, with no penalty. A week earns one star for breaking even, and another for each 50 crowns of profit.
+- The game ends at `quit` or the end of its input. The same seed and lines always give the same game.
