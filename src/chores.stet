@@ -137,8 +137,6 @@ fn work_shift(
   var actions_left = porters.map(porter => allowance(porter, shift)), done = List<Entry>()
   loop {
     decreases actions_left.sum()
-    invariant inventory.journal == old inventory.journal + done
-    invariant are_proper_chores(done, porters, stays, shift)
     invariant is_accounted_for(done, actions_left, porters, shift)
 
     round = work_round(edit inventory, edit actions_left, porters, stays, day, shift)
@@ -184,14 +182,7 @@ fn work_round(
 
   var done = List<Entry>()
   for id, porter in porters {
-    invariant inventory.journal == old inventory.journal + done
-    invariant are_proper_chores(done, porters, stays, shift)
-    invariant actions_left.size == porters.size
-    invariant actions_left.sum() + done.size == (old actions_left).sum()
-    invariant every other, left in actions_left {
-      left + chores_by(done, other) == (old actions_left)[other]
-    }
-
+    // Until somebody acts nothing changes, so everyone who has passed still has nothing to do.
     invariant if done.is_empty() {
       every other in 0..id {
         actions_left[other] == 0 or is_idle(inventory, porters[other], stays)

@@ -87,11 +87,8 @@ pub fn Inventory.trace_of(self, thing: Thing) -> List<Entry> {
 
   var steps = List<Entry>()
   for at, entry in @journal {
-    invariant steps == @journal[..at].filter(each => each.thing == thing)
     invariant state_after(@journal[..at], thing)
       == if steps.last() is some(last) { last.after } else { thing.first_state() }
-    invariant if steps.size > 0 { steps[0].before == thing.first_state() }
-    invariant every step in 1..steps.size { steps[step].before == steps[step - 1].after }
 
     if entry.thing == thing { steps.push(entry) }
   }

@@ -13,8 +13,6 @@ pub fn unlock_cabinets(edit inventory: Inventory, day: Int) {
   claim adds_no_chores(old inventory.journal, inventory.journal)
 
   for thing in Thing.all {
-    invariant adds_no_chores(old inventory.journal, inventory.journal)
-
     state = inventory.state(thing)
     if state.place is :locked(floor) {
       _ = inventory.record(day, :unlocking, thing, State { ..state, place: :on(floor) })
@@ -28,8 +26,6 @@ pub fn see_off(edit inventory: Inventory, stays: [Stay], day: Int) {
   claim adds_no_chores(old inventory.journal, inventory.journal)
 
   for guest in Guest.all {
-    invariant adds_no_chores(old inventory.journal, inventory.journal)
-
     state = inventory.state(guest.belonging)
     if state.place is :on(floor) and (floor is :lobby or stays.has(Stay { guest, floor })) {
       _ = inventory.record(day, :departure, guest.belonging, State { ..state, place: :away })
@@ -51,8 +47,6 @@ pub fn apply_weather(edit inventory: Inventory, day: Int) -> List<Entry> {
 
   var changes = List<Entry>()
   for thing in Thing.all {
-    invariant adds_no_chores(old inventory.journal, inventory.journal)
-
     state = inventory.state(thing)
     floor = state.place.floor() else continue
     after = State { ..state, condition: weathered(floor, state.condition) }
