@@ -88,10 +88,14 @@ spec fn are_proper_chores(
   entries: [Entry],
   porters: [Porter],
   stays: [Stay],
+  day: Int,
   shift: Shift,
 ) -> Bool {
   every entry in entries {
-    is_proper_chore(entry, porters, stays) and entry.cause is :chore(_, when) and when == shift
+    is_proper_chore(entry, porters, stays)
+      and entry.day == day
+      and entry.cause is :chore(_, when)
+      and when == shift
   }
 }
 
@@ -100,9 +104,9 @@ pub data Night { day: Int, porters: List<Porter>, stays: List<Stay>, chores: Lis
 
 pub fn work_night(edit inventory: Inventory, porters: [Porter], stays: [Stay], day: Int) -> Night {
   claim terminates
-  claim result.porters == porters and result.stays == stays
+  claim result.day == day and result.porters == porters and result.stays == stays
   claim inventory.journal == old inventory.journal + result.chores
-  claim every entry in result.chores { is_proper_chore(entry, porters, stays) }
+  claim every entry in result.chores { is_proper_chore(entry, porters, stays) and entry.day == day }
   claim every id in 0..porters.size { chores_by(result.chores, id) <= 4 }
 
   evening = work_shift(edit inventory, porters, stays, day, :evening)
@@ -122,7 +126,7 @@ fn work_shift(
 ) -> List<Entry> {
   claim terminates
   claim inventory.journal == old inventory.journal + result
-  claim are_proper_chores(result, porters, stays, shift)
+  claim are_proper_chores(result, porters, stays, day, shift)
   claim every id, porter in porters {
     chores_by(result, id) <= if porter.shift == shift { 4 } else { 0 }
   }
@@ -172,7 +176,7 @@ fn work_round(
   proved require actions_left.size == porters.size
   proved require every id, porter in porters { actions_left[id] == 0 or porter.shift == shift }
   claim inventory.journal == old inventory.journal + result
-  claim are_proper_chores(result, porters, stays, shift)
+  claim are_proper_chores(result, porters, stays, day, shift)
   claim actions_left.size == porters.size
   claim actions_left.sum() + result.size == (old actions_left).sum()
   claim every id, left in actions_left { left + chores_by(result, id) == (old actions_left)[id] }

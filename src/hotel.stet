@@ -5,7 +5,7 @@ import ./chores { Night }
 import ./guests { Day, Guest, Stay }
 import ./guide
 import ./house { Area, Floor, Shift }
-import ./inventory { Entry, Inventory, is_extended }
+import ./inventory { Entry, Inventory, adds_no_chores, is_extended }
 import ./morning
 import ./orders { Order }
 import ./porters { Agency, Porter }
@@ -47,6 +47,11 @@ pub type Hotel {
         old @porters,
         old @stays,
       )
+  }
+
+  // Porters do nothing by day.
+  claim every method {
+    @day > old @day or adds_no_chores(old @inventory.journal, @inventory.journal)
   }
 
 spec fn has_only_proper_chores(
@@ -160,6 +165,19 @@ pub fn Outcome.profit(self) -> Int { @takings() - @breakfasts() - @wages() }
 
 // Lets the porters work, settles the bills, sees the guests off and starts the next day.
 pub fn Hotel.pass_night(edit self) -> Outcome {
+  spec at_breakfast = old @inventory.journal + result.night.chores
+
+  // The night log and the traces tell of the same night: the chores that are returned are the ones
+  // that went into the journal, in that order, and it got no others.
+  claim adds_no_chores(at_breakfast, @inventory.journal)
+  claim result.night.porters == old @porters and result.night.stays == old @stays
+  claim result.night.day == old @day
+    and every chore in result.night.chores { chore.day == old @day }
+
+  claim every chore in result.night.chores {
+    chores.is_proper_chore(chore, old @porters, old @stays)
+  }
+
   claim every id in 0..(old @porters).size { rulebook.chores_by(result.night.chores, id) <= 4 }
   claim @day == old @day + 1 and @orders_left == 3
 

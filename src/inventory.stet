@@ -23,6 +23,11 @@ pub spec fn is_extended(before: [Entry], after: [Entry]) -> Bool {
   before.size <= after.size and every at, entry in before { after[at] == entry }
 }
 
+pub spec fn adds_no_chores(before: [Entry], after: [Entry]) -> Bool {
+  is_extended(before, after)
+    and every at in before.size..after.size { after[at].cause is not :chore(_, _) }
+}
+
 pub type Inventory {
   pub readonly journal: List<Entry> = [],
   latest: Map<Thing, Size> = Map(),  // The position of each thing's last entry.

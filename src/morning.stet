@@ -1,13 +1,8 @@
 // What happens to things in the morning, once the porters have stopped.
 import ./guests { Guest, Stay }
 import ./house { Floor }
-import ./inventory { Entry, Inventory, is_extended }
+import ./inventory { Entry, Inventory, adds_no_chores }
 import ./things { Condition, State, Thing }
-
-spec fn adds_no_chores(before: [Entry], after: [Entry]) -> Bool {
-  is_extended(before, after)
-    and every at in before.size..after.size { after[at].cause is not :chore(_, _) }
-}
 
 pub fn unlock_cabinets(edit inventory: Inventory, day: Int) {
   claim adds_no_chores(old inventory.journal, inventory.journal)
