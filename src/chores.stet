@@ -3,7 +3,7 @@ import ./guests { Stay }
 import ./house { Floor, Shift }
 import ./inventory { Entry, Inventory }
 import ./porters { Habit, Porter }
-import ./rulebook { chores_by, follows_habit, has_work }
+import ./rulebook { chores_by, done_by_end_of, follows_habit, has_work, is_idle }
 import ./things { Condition, State, Thing }
 
 pub const actions_each_shift = 4
@@ -61,7 +61,7 @@ fn next_chore(inventory: Inventory, porter: Porter, stays: [Stay]) -> Chore? {
   claim match result {
     some(chore) => has_work(porter, chore.thing, inventory.state(chore.thing), stays)
       and follows_habit(porter.habit, inventory.state(chore.thing), chore.after)
-    none => is_idle(inventory, porter, stays)
+    none => is_idle(inventory.journal, porter, stays)
   }
 
   Thing.all
@@ -70,10 +70,6 @@ fn next_chore(inventory: Inventory, porter: Porter, stays: [Stay]) -> Chore? {
       after: try reaction(porter, thing, inventory.state(thing), stays),
     })
     .max_by(chore => inventory.freshness(chore.thing))
-}
-
-spec fn is_idle(inventory: Inventory, porter: Porter, stays: [Stay]) -> Bool {
-  every thing: Thing { not has_work(porter, thing, inventory.state(thing), stays) }
 }
 
 pub spec fn is_proper_chore(entry: Entry, porters: [Porter], stays: [Stay]) -> Bool {
@@ -108,6 +104,8 @@ pub fn work_night(edit inventory: Inventory, porters: [Porter], stays: [Stay], d
   claim inventory.journal == old inventory.journal + result.chores
   claim every entry in result.chores { is_proper_chore(entry, porters, stays) and entry.day == day }
   claim every id in 0..porters.size { chores_by(result.chores, id) <= 4 }
+  claim rulebook.is_in_shift_order(result.chores)
+  claim rulebook.nobody_stopped_early(old inventory.journal, result.chores, porters, stays)
 
   evening = work_shift(edit inventory, porters, stays, day, :evening)
   midnight = work_shift(edit inventory, porters, stays, day, :midnight)
@@ -131,10 +129,14 @@ fn work_shift(
     chores_by(result, id) <= if porter.shift == shift { 4 } else { 0 }
   }
 
+  claim every other: Shift {
+    done_by_end_of(other, result) == if Int(shift) <= Int(other) { result } else { [] }
+  }
+
   // Nobody on the shift stops early with work in sight.
   claim every id, porter in porters {
     if porter.shift == shift {
-      chores_by(result, id) == 4 or is_idle(inventory, porter, stays)
+      chores_by(result, id) == 4 or is_idle(inventory.journal, porter, stays)
     }
   }
 
@@ -181,7 +183,9 @@ fn work_round(
   claim actions_left.sum() + result.size == (old actions_left).sum()
   claim every id, left in actions_left { left + chores_by(result, id) == (old actions_left)[id] }
   claim if result.is_empty() {
-    every id, porter in porters { actions_left[id] == 0 or is_idle(inventory, porter, stays) }
+    every id, porter in porters {
+      actions_left[id] == 0 or is_idle(inventory.journal, porter, stays)
+    }
   }
 
   var done = List<Entry>()
@@ -189,7 +193,7 @@ fn work_round(
     // Until somebody acts nothing changes, so everyone who has passed still has nothing to do.
     invariant if done.is_empty() {
       every other in 0..id {
-        actions_left[other] == 0 or is_idle(inventory, porters[other], stays)
+        actions_left[other] == 0 or is_idle(inventory.journal, porters[other], stays)
       }
     }
 

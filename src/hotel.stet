@@ -174,11 +174,20 @@ pub fn Hotel.pass_night(edit self) -> Outcome {
   claim result.night.day == old @day
     and every chore in result.night.chores { chore.day == old @day }
 
+  // Porters do what their habits call for, shift by shift, and neither more nor less.
   claim every chore in result.night.chores {
     chores.is_proper_chore(chore, old @porters, old @stays)
   }
 
   claim every id in 0..(old @porters).size { rulebook.chores_by(result.night.chores, id) <= 4 }
+  claim rulebook.is_in_shift_order(result.night.chores)
+  claim rulebook.nobody_stopped_early(
+    old @inventory.journal,
+    result.night.chores,
+    old @porters,
+    old @stays,
+  )
+
   claim @day == old @day + 1 and @orders_left == 3
 
   // Each guest is billed once, and the till gets what they paid, less breakfasts and wages.

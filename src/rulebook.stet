@@ -1,7 +1,8 @@
 // The porters' habits, written out again from the words that the player reads. The claims in
 // chores.stet hold the code to these, so the two mustn't share helpers.
 import ./guests { Stay }
-import ./inventory { Entry }
+import ./house { Shift }
+import ./inventory { Entry, state_after }
 import ./porters { Habit, Porter }
 import ./things { State, Thing }
 
@@ -48,4 +49,34 @@ spec fn is_carried(before: State, after: State, flights: Int) -> Bool {
 
 pub spec fn chores_by(entries: [Entry], id: Int) -> Int {
   entries.count(entry => entry.cause is :chore(porter, _) and porter == id)
+}
+
+// Returns the chores that had been done by the end of a shift.
+pub spec fn done_by_end_of(shift: Shift, chores: [Entry]) -> [Entry] {
+  chores.filter(chore => chore.cause is :chore(_, when) and Int(when) <= Int(shift))
+}
+
+// Says whether the evening's chores come first, then midnight's and then dawn's.
+pub spec fn is_in_shift_order(chores: [Entry]) -> Bool {
+  every shift: Shift { done_by_end_of(shift, chores).is_prefix_of(chores) }
+}
+
+// Says whether nothing sets a porter off, with things as the journal leaves them.
+pub spec fn is_idle(journal: [Entry], porter: Porter, stays: [Stay]) -> Bool {
+  every thing: Thing {
+    not has_work(porter, thing, state_after(journal, thing), stays)
+  }
+}
+
+// Says whether every porter ended their shift with no action left, or with nothing to use one on.
+pub spec fn nobody_stopped_early(
+  at_bedtime: [Entry],
+  chores: [Entry],
+  porters: [Porter],
+  stays: [Stay],
+) -> Bool {
+  every id, porter in porters {
+    chores_by(chores, id) == 4
+      or is_idle(at_bedtime + done_by_end_of(porter.shift, chores), porter, stays)
+  }
 }
