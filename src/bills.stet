@@ -2,6 +2,7 @@
 import ./guests { Need, Stay }
 import ./house { Floor, Shift }
 import ./inventory { Entry, Inventory }
+import ./rulebook
 import ./things { Condition, Place, Thing }
 
 // Money is in whole crowns.
@@ -47,6 +48,7 @@ spec fn owed(verdicts: [Verdict]) -> Int {
 
 fn judge(need: Need, stay: Stay, inventory: Inventory, chores: [Entry]) -> Verdict {
   claim result.need == need
+  claim result.is_met == rulebook.is_met(need, stay, inventory.journal, chores)
 
   own = stay.guest.belonging
   match need {
@@ -82,6 +84,8 @@ fn judge(need: Need, stay: Stay, inventory: Inventory, chores: [Entry]) -> Verdi
 }
 
 fn example_of(condition: Condition, floor: Floor, inventory: Inventory) -> Thing? {
+  claim (result is not none) == rulebook.has_something(floor, condition, inventory.journal)
+
   inventory.things_on(floor).first_where(thing => inventory.state(thing).condition == condition)
 }
 
@@ -95,8 +99,15 @@ fn is_during(chore: Entry, shift: Shift) -> Bool {
 }
 
 fn handlers_of(thing: Thing, chores: [Entry]) -> Int {
+  claim result == rulebook.handler_count(thing, chores)
+
   var handlers = Set<Size>()
-  for chore in chores {
+  for at, chore in chores {
+    invariant handlers.size == rulebook.handler_count(thing, chores[..at])
+    invariant every id: Size {
+      handlers.has(id) == rulebook.has_handled(id, thing, chores[..at])
+    }
+
     if chore.thing == thing and chore.cause is :chore(id, _) { handlers.add(id) }
   }
 

@@ -1,10 +1,10 @@
-// The porters' habits, written out again from the words that the player reads. The claims in
-// chores.stet hold the code to these, so the two mustn't share helpers.
-import ./guests { Stay }
-import ./house { Shift }
+// The rules of the house, written out again from the words that the player reads. Claims in the
+// other modules hold the code to these, so the two mustn't share helpers.
+import ./guests { Need, Stay }
+import ./house { Floor, Shift }
 import ./inventory { Entry, state_after }
 import ./porters { Habit, Porter }
-import ./things { State, Thing }
+import ./things { Condition, State, Thing }
 
 // Says whether a thing is in the porter's area and sets off their habit.
 pub spec fn has_work(porter: Porter, thing: Thing, state: State, stays: [Stay]) -> Bool {
@@ -79,4 +79,52 @@ pub spec fn nobody_stopped_early(
     chores_by(chores, id) == 4
       or is_idle(at_bedtime + done_by_end_of(porter.shift, chores), porter, stays)
   }
+}
+
+// Says whether a guest's need was met, given the journal at breakfast and that night's chores.
+pub spec fn is_met(need: Need, stay: Stay, journal: [Entry], chores: [Entry]) -> Bool {
+  own = stay.guest.belonging
+  match need {
+    :delivered => is_seen_on(stay.floor, state_after(journal, own))
+    :lent(thing) => is_seen_on(stay.floor, state_after(journal, thing))
+    :made(condition) => state_after(journal, own).condition == condition
+    :near(condition) => has_something(stay.floor, condition, journal)
+    :spared(condition) => not has_something(stay.floor, condition, journal)
+    :quiet(shift) => not any chore in chores {
+      chore.cause is :chore(_, when) and when == shift and is_heard_on(stay.floor, chore)
+    }
+    :bustle(wanted) => chores.count(chore => is_heard_on(stay.floor, chore)) >= wanted
+    :passed(wanted) => handler_count(own, chores) >= wanted
+  }
+}
+
+spec fn is_seen_on(floor: Floor, state: State) -> Bool {
+  state.place == :on(floor) or state.place == :locked(floor)
+}
+
+pub spec fn has_something(floor: Floor, condition: Condition, journal: [Entry]) -> Bool {
+  any thing: Thing {
+    is_seen_on(floor, state_after(journal, thing))
+      and state_after(journal, thing).condition == condition
+  }
+}
+
+spec fn is_heard_on(floor: Floor, chore: Entry) -> Bool {
+  (chore.before.place is :on(from) and from == floor)
+    or (chore.after.place is :on(to) and to == floor)
+}
+
+pub spec fn has_handled(id: Int, thing: Thing, chores: [Entry]) -> Bool {
+  any chore in chores {
+    chore.thing == thing and chore.cause is :chore(porter, _) and porter == id
+  }
+}
+
+// Counts each porter the first time that they handle the thing.
+pub spec fn handler_count(thing: Thing, chores: [Entry]) -> Int {
+  last = chores.last() else return 0
+  earlier = chores[..chores.size - 1]
+  is_first_time =
+    last.thing == thing and last.cause is :chore(id, _) and not has_handled(id, thing, earlier)
+  handler_count(thing, earlier) + Int(is_first_time)
 }
