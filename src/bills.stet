@@ -29,7 +29,7 @@ pub data Bill { stay: Stay, verdicts: List<Verdict>, total: Int }
 pub fn bill_for(stay: Stay, inventory: Inventory, chores: [Entry]) -> Bill {
   claim result.stay == stay
   claim result.verdicts == stay.guest.needs.map(need => judge(need, stay, inventory, chores))
-  claim result.total == owed(result.verdicts)
+  claim is_fair(result, inventory.journal, chores)
 
   // Nobody pays for a stay in which nothing went right, and the hotel never pays a guest.
   claim (result.total == 0) == result.verdicts.all(verdict => not verdict.is_met)
@@ -39,6 +39,16 @@ pub fn bill_for(stay: Stay, inventory: Inventory, chores: [Entry]) -> Bill {
   met = verdicts.filter(verdict => verdict.is_met)
   extra = if met.size == verdicts.size { tip } else { 0 }
   Bill { stay, verdicts, total: met.sum(verdict => fee(verdict.need)) + extra }
+}
+
+// Says whether a bill charges for just the needs that were met, given the journal at breakfast and
+// that night's chores.
+pub spec fn is_fair(bill: Bill, journal: [Entry], chores: [Entry]) -> Bool {
+  bill.verdicts.map(verdict => verdict.need) == bill.stay.guest.needs
+    and bill.total == owed(bill.verdicts)
+    and every verdict in bill.verdicts {
+      verdict.is_met == rulebook.is_met(verdict.need, bill.stay, journal, chores)
+    }
 }
 
 spec fn owed(verdicts: [Verdict]) -> Int {

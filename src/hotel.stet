@@ -190,6 +190,9 @@ pub fn Hotel.pass_night(edit self) -> Outcome {
 
   claim @day == old @day + 1 and @orders_left == 3
 
+  // Guests judge things as the dawn shift left them, and by this night's chores alone.
+  claim every bill in result.bills { bills.is_fair(bill, at_breakfast, result.night.chores) }
+
   // Each guest is billed once, and the till gets what they paid, less breakfasts and wages.
   claim result.bills.map(bill => bill.stay) == old @stays and @stays.is_empty()
   claim @till
