@@ -30,6 +30,9 @@ pub type Hotel {
   // No floor has more guests than rooms.
   claim every floor: Floor { @stays.count(stay => stay.floor == floor) <= floor.rooms }
 
+  // Nobody has two rooms, and so two bills.
+  claim every guest: Guest { @stays.count(stay => stay.guest == guest) <= 1 }
+
   // There are three orders a day, and only a new day brings more.
   claim 0 <= @orders_left <= 3
   claim every method { @orders_left <= old @orders_left or @day > old @day }
@@ -86,7 +89,20 @@ pub fn Hotel.ring(edit self) -> Porter {
 
 // Changes a porter's area, shift or both, and returns the porter.
 pub fn Hotel.assign(edit self, name: Str, area: Area?, shift: Shift?) -> Porter {
+  claim succeeds == any porter in old @porters { porter.name.equals_no_case_ascii(name) }
   claim if fails { identical(self, old self) }
+
+  // The porter who was named gets what was asked for, and nothing else changes.
+  claim if succeeds {
+    any id, before in old @porters {
+      before.name.equals_no_case_ascii(name)
+        and result
+          == Porter { ..before, area: area else before.area, shift: shift else before.shift }
+        and @porters == (old @porters).with_item_at(id, result)
+    }
+  }
+
+  claim identical(self, Hotel { ..old self, porters: @porters })
 
   id = @porters.find_where(porter => porter.name.equals_no_case_ascii(name))
     else fail Refusal.no_such_porter(name)
@@ -108,7 +124,21 @@ pub fn Hotel.has_room(self, floor: Floor) -> Bool {
 // Gives a guest a room for tonight. They leave their belonging in the lobby, unless it's still
 // somewhere in the hotel from an earlier visit.
 pub fn Hotel.accept(edit self, guest: Guest, floor: Floor) {
+  claim succeeds
+    == (guests.callers_on(@day, @seed).has(guest)
+      and (old @stays).all(stay => stay.guest != guest)
+      and floor is :first | :second | :third
+      and (old @stays).count(stay => stay.floor == floor) < 2)
   claim if fails { identical(self, old self) }
+
+  claim if succeeds {
+    @stays == old @stays + [Stay { guest, floor }]
+      and @inventory.journal
+        == old @inventory.journal
+          + rulebook.brought_in(guest.belonging, old @inventory.journal, @day)
+  }
+
+  claim identical(self, Hotel { ..old self, stays: @stays, inventory: @inventory })
 
   if not @waiting().has(guest) { fail Refusal.not_at_desk(guest) }
   if not @has_room(floor) { fail Refusal.no_room(floor) }

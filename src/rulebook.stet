@@ -1,6 +1,6 @@
 // The rules of the house, written out again from the words that the player reads. Claims in the
 // other modules hold the code to these, so the two mustn't share helpers.
-import ./guests { Need, Stay }
+import ./guests { Day, Need, Stay }
 import ./house { Floor, Shift }
 import ./inventory { Entry, state_after }
 import ./porters { Habit, Porter }
@@ -127,4 +127,11 @@ pub spec fn handler_count(thing: Thing, chores: [Entry]) -> Int {
   is_first_time =
     last.thing == thing and last.cause is :chore(id, _) and not has_handled(id, thing, earlier)
   handler_count(thing, earlier) + Int(is_first_time)
+}
+
+// Returns what the journal gains when a belonging's owner takes a room.
+pub spec fn brought_in(thing: Thing, journal: [Entry], day: Day) -> [Entry] {
+  before = state_after(journal, thing)
+  after = State { place: :on(:lobby), condition: thing.first_condition }
+  if before.place is :away { [Entry { day, cause: :arrival, thing, before, after }] } else { [] }
 }
