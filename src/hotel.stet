@@ -75,6 +75,8 @@ spec fn all_stayed(before: [Porter], after: [Porter]) -> Bool {
 }
 
 pub fn Hotel.new(seed: Int) -> Hotel {
+  claim result.orders_left == 3 and result.porters.is_empty()
+
   var rng = random.new(seed)
   Hotel { inventory: Inventory.new(), agency: Agency.new(edit rng), seed }
 }
@@ -155,7 +157,18 @@ pub fn Hotel.accept(edit self, guest: Guest, floor: Floor) {
 
 // Has the housekeeper do something to a thing, and returns the journal's entry for it.
 pub fn Hotel.give_order(edit self, thing: Thing, order: Order) -> Entry {
+  spec before = (old @inventory).state(thing)
+  spec wanted = rulebook.as_ordered(order, before)
+
+  claim succeeds == (old @orders_left > 0 and before.place is not :away and wanted != before)
   claim if fails { identical(self, old self) } else { @orders_left == old @orders_left - 1 }
+
+  claim if succeeds {
+    result == Entry { day: @day, cause: :order, thing, before, after: wanted }
+      and @inventory.journal == old @inventory.journal + [result]
+  }
+
+  claim identical(self, Hotel { ..old self, orders_left: @orders_left, inventory: @inventory })
 
   if @orders_left == 0 { fail Refusal.no_orders_left }
   after = order.applied_to(thing, @inventory.state(thing))
@@ -165,6 +178,7 @@ pub fn Hotel.give_order(edit self, thing: Thing, order: Order) -> Entry {
 
 // Spends an order to learn what tonight's bills would be if nothing else changed.
 pub fn Hotel.foretell(edit self) -> List<Bill> {
+  claim succeeds == (old @orders_left > 0)
   claim if fails {
     identical(self, old self)
   } else {

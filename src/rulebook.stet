@@ -3,6 +3,7 @@
 import ./guests { Day, Need, Stay }
 import ./house { Floor, Shift }
 import ./inventory { Entry, state_after }
+import ./orders { Order }
 import ./porters { Habit, Porter }
 import ./things { Condition, State, Thing }
 
@@ -134,4 +135,17 @@ pub spec fn brought_in(thing: Thing, journal: [Entry], day: Day) -> [Entry] {
   before = state_after(journal, thing)
   after = State { place: :on(:lobby), condition: thing.first_condition }
   if before.place is :away { [Entry { day, cause: :arrival, thing, before, after }] } else { [] }
+}
+
+// Returns the state that an order asks for, of a thing that's in the hotel.
+pub spec fn as_ordered(order: Order, state: State) -> State {
+  match order {
+    :carry_to(floor) => State { ..state, place: :on(floor) }
+    :splash => State { ..state, condition: :wet }
+    :lock => if state.place is :on(floor) {
+      State { ..state, place: :locked(floor) }
+    } else {
+      state
+    }
+  }
 }
