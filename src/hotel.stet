@@ -83,6 +83,7 @@ pub fn Hotel.new(seed: Int) -> Hotel {
 
 pub fn Hotel.ring(edit self) -> Porter {
   claim @porters == old @porters + [result]
+  claim identical(self, Hotel { ..old self, porters: @porters })
 
   porter = @agency.porter(@porters.size)
   @porters.push(porter)
@@ -244,6 +245,11 @@ pub fn Hotel.pass_night(edit self) -> Outcome {
       + result.bills.sum(bill => bill.total)
       - 4 * (old @stays).size
       - (old @porters).size
+
+  // One porter comes if another struck the desk bell. Nobody else does, and nobody's post changes.
+  claim (result.summoned is not none) == rulebook.is_bell_struck(result.night.chores, old @porters)
+  claim @porters
+    == if result.summoned is some(porter) { old @porters + [porter] } else { old @porters }
 
   night = chores.work_night(edit @inventory, @porters, @stays, @day)
   paid = @stays.map(stay => bills.bill_for(stay, @inventory, night.chores))

@@ -82,6 +82,15 @@ pub spec fn nobody_stopped_early(
   }
 }
 
+// Says whether a porter whose habit is to strike things got to the desk bell.
+pub spec fn is_bell_struck(chores: [Entry], porters: [Porter]) -> Bool {
+  any chore in chores {
+    chore.thing is :bell
+      and chore.cause is :chore(id, _)
+      and porters.get(id)?.habit == :strike_shiny
+  }
+}
+
 // Says whether a guest's need was met, given the journal at breakfast and that night's chores.
 pub spec fn is_met(need: Need, stay: Stay, journal: [Entry], chores: [Entry]) -> Bool {
   own = stay.guest.belonging
