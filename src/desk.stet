@@ -44,6 +44,20 @@ pub fn answer(edit hotel: Hotel, line: Str) -> Reply {
 }
 
 fn obey(edit hotel: Hotel, edit page: Page, command: Command) {
+  // It costs nothing to be refused, or to read a page.
+  claim if fails or command is :look | :staff | :guests | :trace(_) | :rules | :help | :quit {
+    identical(hotel, old hotel)
+  }
+
+  // By day, only the bell brings a porter, and only the housekeeper's work uses up an order.
+  claim if command is :ring | :night { succeeds }
+  claim hotel.day == old hotel.day + Int(command is :night)
+  claim if succeeds and command is not :night {
+    hotel.porters.size == (old hotel.porters).size + Int(command is :ring)
+      and hotel.orders_left == old hotel.orders_left - Int(command is :order(_, _) | :foretell)
+      and hotel.till == old hotel.till
+  }
+
   match command {
     :look => screens.look(edit page, hotel)
     :ring => {
