@@ -52,6 +52,13 @@ pub type Hotel {
       )
   }
 
+  // A trace words a chore by its porter's habit, so that has to fit however old the chore is.
+  claim every entry in @inventory.journal {
+    if entry.cause is :chore(id, _) {
+      id < @porters.size and rulebook.follows_habit(@porters[id].habit, entry.before, entry.after)
+    }
+  }
+
   // Porters do nothing by day.
   claim every method {
     @day > old @day or adds_no_chores(old @inventory.journal, @inventory.journal)
