@@ -1,4 +1,5 @@
 import random
+import ./drawing { draw }
 import ./guests { Guest, Stay }
 import ./hotel { Hotel }
 import ./house { Area, Floor, Shift }
@@ -59,8 +60,6 @@ test "a chain is followed from one shift to the next" {
 }
 
 expect log_of(Hotel.new(1)) == "NIGHT LOG, NIGHT 1\nNothing stirs."
-
-fn draw<T: Copy>(edit rng: random.Rng, choices: [T]) -> T { choices[rng.below(choices.size)] }
 
 // Porters seldom meet if every post is drawn evenly, so most have the whole house, and some nights
 // use fewer shifts.

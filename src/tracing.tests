@@ -1,4 +1,9 @@
+import random
+import ./drawing
+import ./house { Shift }
 import ./orders
+import ./reading
+import ./things { Condition, State }
 
 fn trace_text(hotel: Hotel, thing: Thing) -> Text {
   var page = Page.new()
@@ -44,4 +49,74 @@ test "the housekeeper's work is traced too" {
       day 2              Mrs Plumb lets it out of the cabinet.
     It's now on the third floor, and wet.
     """
+}
+
+// Returns how a step that isn't a porter's says that a thing was left.
+fn after_event(words: Str, before: State) -> State {
+  if words.starts_with("Its owner leaves it ") {
+    expect before.place is :away
+    condition = Condition.all.first_where(each => words.ends_with(", {each.name}."))
+      else panic("this should name a condition: {words}")
+    return State { place: :on(reading.floor_in(words)), condition }
+  }
+
+  floor = before.place.floor() else panic("nothing happens to a thing that's away")
+  if words.starts_with("Mrs Plumb carries it to ") {
+    return State { ..before, place: :on(reading.floor_in(words)) }
+  }
+
+  meanings: List<(Text, State)> = [
+    ("It goes home from {floor.title}.", State { ..before, place: :away }),
+    (
+      "Mrs Plumb locks it in the glass cabinet {floor.location()}.",
+      State { ..before, place: :locked(floor) },
+    ),
+    ("Mrs Plumb lets it out of the cabinet.", State { ..before, place: :on(floor) }),
+    ("Mrs Plumb empties a jug over it.", State { ..before, condition: :wet }),
+    ("The roof leaks on it.", State { ..before, condition: :wet }),
+    ("The boiler warms it.", State { ..before, condition: :warm }),
+    (
+      "Dust settles on it, no longer {before.condition.name}.",
+      State { ..before, condition: :dusty },
+    ),
+  ]
+  meaning = meanings.first_where(each => each.0 == words) else panic("this makes no sense: {words}")
+  meaning.1
+}
+
+test "in any game, a printed trace leads to the thing, by the same chores as the nights had" (
+  seed: Int,
+) {
+  var hotel = Hotel.new(seed), rng = random.new(seed), done = List<Entry>()
+  for _ in 0..12 {
+    drawing.play_day(edit hotel, edit rng)
+    done.extend(hotel.pass_night().night.chores)
+  }
+
+  for thing in Thing.all {
+    var page = Page.new(), state = thing.first_state(), told = List<Entry>()
+    write(edit page, hotel, thing)
+    for line in reading.sentences(page.lines[1..]) {
+      words = line.words().list()
+      match words[..] {
+        ["day", ..] => state = after_event(words[2..].join(" "), state)
+        ["night", night, shift_name, name, ..] => {
+          day = night.trim_suffix(",").to_int() else panic("no such night: {line}")
+          shift = Shift.from_name(shift_name) else panic("no such shift: {line}")
+          id = hotel.porters.find_where(porter => porter.name == name)
+            else panic("no such porter: {line}")
+          after = reading.after_deed(words[4..].join(" "), state)
+          told.push(Entry { day, cause: :chore(id, shift), thing, before: state, after })
+          state = after
+        }
+        ["It's", ..] =>
+          expect line == "It's now {state.place.location()}, and {state.condition.name}."
+        else =>
+          expect line == "It came with the hotel, {state.condition.name} {state.place.location()}."
+      }
+    }
+
+    expect state == hotel.inventory.state(thing)
+    expect told == done.filter(chore => chore.thing == thing)
+  }
 }
