@@ -1,5 +1,5 @@
 import ./commands { Verb }
-import ./house { Floor, Shift }
+import ./house { Area, Floor, Shift }
 import ./things { Thing }
 
 fn replies(edit hotel: Hotel, lines: [Str]) -> Text {
@@ -24,6 +24,8 @@ test "help lists every command, and the rules give the limits" {
 test "a line that's refused gets a reason, and changes nothing" {
   (line, reason) = each(
     ("accept vole", "Write it like this: accept GUEST FLOOR"),
+    ("accept mole 1", "You don't know anyone called \"mole\"."),
+    ("carry cat roof", "\"roof\" isn't a floor."),
     ("accept vole attic", "There's no free room in the attic."),
     ("assign hoist dawn", "No porter called \"hoist\" works here."),
     ("assign hoist noon", "\"noon\" isn't a floor or a shift."),
@@ -35,6 +37,18 @@ test "a line that's refused gets a reason, and changes nothing" {
 
   expect replies(edit hotel, [line]).contains(reason)
   expect replies(edit hotel, ["look"]) == before
+}
+
+test "every porter answers to their own name, and nobody else does" (seed: Int) {
+  var hotel = Hotel.new(seed)
+  for _ in 0..30 { _ = hotel.ring() }
+  for id in 0..30 {
+    var expected = copy hotel.porters
+    expected[id].area = Area { low: :second, high: :second }
+    expected[id].shift = :dawn
+    _ = answer(edit hotel, "assign {expected[id].name} 2 dawn")
+    expect hotel.porters == expected
+  }
 }
 
 type Move =
@@ -97,5 +111,39 @@ test "in any game, the map shows each thing once, on the floor where its trace e
     place = hotel.inventory.trace_of(thing).last()?.after.place else thing.first_place
     expect shown.filter(each => each.0 == thing)
       == if place.floor() is some(only) { [(thing, only)] } else { [] }
+  }
+}
+
+// Makes a move without going through the desk.
+fn Move.make(self, edit hotel: Hotel) {
+  match self {
+    :ring | :ask(:ring) => _ = hotel.ring()
+    :assign(porter, low, high, shift) => {
+      name = hotel.porters.get(porter % 14)?.name else return
+      _ = hotel.assign(name, Area.between(low, high), shift)
+    }
+    :accept(caller, floor) => hotel.accept(hotel.waiting().get(caller % 4) else :vole, floor)
+    :carry(thing, floor) => _ = hotel.give_order(thing, :carry_to(floor))
+    :splash(thing) => _ = hotel.give_order(thing, :splash)
+    :lock(thing) => _ = hotel.give_order(thing, :lock)
+    :ask(:foretell) => _ = hotel.foretell()
+    :night | :ask(:night) => _ = hotel.pass_night()
+    :ask(_) | :trace(_) => {}
+    :noise(text) => _ = answer(edit hotel, text)  // It may happen to spell a command.
+  }
+}
+
+test "a typed line does to the hotel just what it says" (
+  seed: Int,
+  rings: Rings,
+  moves: List<Move>,
+) {
+  var hotel = Hotel.new(seed)
+  for _ in 0..rings { _ = hotel.ring() }
+  var expected = copy hotel
+  for move in moves {
+    _ = answer(edit hotel, move.line(hotel))
+    move.make(edit expected) catch _ {}  // A move that's refused has to be refused at the desk too.
+    expect hotel == expected
   }
 }
