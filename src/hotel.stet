@@ -5,7 +5,7 @@ import ./chores { Night }
 import ./guests { Day, Guest, Stay }
 import ./guide
 import ./house { Area, Floor, Shift }
-import ./inventory { Entry, Inventory, adds_no_chores, is_extended }
+import ./inventory { Entry, Inventory, adds_no_chores, is_extended, state_after }
 import ./morning
 import ./orders { Order }
 import ./porters { Agency, Porter }
@@ -252,6 +252,12 @@ pub fn Hotel.pass_night(edit self) -> Outcome {
       + result.bills.sum(bill => bill.total)
       - 4 * (old @stays).size
       - (old @porters).size
+
+  // Once the porters have stopped, only unlocking, departures and the weather change anything.
+  claim every thing: Thing {
+    @inventory.state(thing)
+      == rulebook.after_morning(thing, state_after(at_breakfast, thing), old @stays)
+  }
 
   // One porter comes if another struck the desk bell. Nobody else does, and nobody's post changes.
   claim (result.summoned is not none) == rulebook.is_bell_struck(result.night.chores, old @porters)

@@ -2,12 +2,22 @@
 import ./guests { Guest, Stay }
 import ./house { Floor }
 import ./inventory { Entry, Inventory, adds_no_chores }
+import ./rulebook
 import ./things { Condition, State, Thing }
 
 pub fn unlock_cabinets(edit inventory: Inventory, day: Int) {
   claim adds_no_chores(old inventory.journal, inventory.journal)
+  claim every thing: Thing {
+    inventory.state(thing) == rulebook.after_unlocking((old inventory).state(thing))
+  }
 
-  for thing in Thing.all {
+  for at, thing in Thing.all {
+    invariant every other: Thing {
+      before = (old inventory).state(other)
+      inventory.state(other)
+        == if Int(other) < at { rulebook.after_unlocking(before) } else { before }
+    }
+
     state = inventory.state(thing)
     if state.place is :locked(floor) {
       _ = inventory.record(day, :unlocking, thing, State { ..state, place: :on(floor) })
@@ -19,8 +29,18 @@ pub fn unlock_cabinets(edit inventory: Inventory, day: Int) {
 // Anywhere else, it stays on as lost property.
 pub fn see_off(edit inventory: Inventory, stays: [Stay], day: Int) {
   claim adds_no_chores(old inventory.journal, inventory.journal)
+  claim every thing: Thing {
+    inventory.state(thing) == rulebook.after_departures(thing, (old inventory).state(thing), stays)
+  }
 
-  for guest in Guest.all {
+  for at, guest in Guest.all {
+    invariant every thing: Thing {
+      before = (old inventory).state(thing)
+      is_done = any owner: Guest { Int(owner) < at and owner.belonging == thing }
+      inventory.state(thing)
+        == if is_done { rulebook.after_departures(thing, before, stays) } else { before }
+    }
+
     state = inventory.state(guest.belonging)
     if state.place is :on(floor) and (floor is :lobby or stays.has(Stay { guest, floor })) {
       _ = inventory.record(day, :departure, guest.belonging, State { ..state, place: :away })
@@ -39,9 +59,18 @@ table weathered(floor: Floor, condition: Condition) -> Condition {
 // Returns the entries that this adds to the journal.
 pub fn apply_weather(edit inventory: Inventory, day: Int) -> List<Entry> {
   claim adds_no_chores(old inventory.journal, inventory.journal)
+  claim every thing: Thing {
+    inventory.state(thing) == rulebook.after_weather((old inventory).state(thing))
+  }
 
   var changes = List<Entry>()
-  for thing in Thing.all {
+  for at, thing in Thing.all {
+    invariant every other: Thing {
+      before = (old inventory).state(other)
+      inventory.state(other)
+        == if Int(other) < at { rulebook.after_weather(before) } else { before }
+    }
+
     state = inventory.state(thing)
     floor = state.place.floor() else continue
     after = State { ..state, condition: weathered(floor, state.condition) }

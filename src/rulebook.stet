@@ -1,6 +1,6 @@
 // The rules of the house, written out again from the words that the player reads. Claims in the
 // other modules hold the code to these, so the two mustn't share helpers.
-import ./guests { Day, Need, Stay }
+import ./guests { Day, Guest, Need, Stay }
 import ./house { Floor, Shift }
 import ./inventory { Entry, state_after }
 import ./orders { Order }
@@ -157,4 +157,29 @@ pub spec fn as_ordered(order: Order, state: State) -> State {
       state
     }
   }
+}
+
+// Returns how a thing starts the next day, given its state at breakfast.
+pub spec fn after_morning(thing: Thing, state: State, stays: [Stay]) -> State {
+  after_weather(after_departures(thing, after_unlocking(state), stays))
+}
+
+pub spec fn after_unlocking(state: State) -> State {
+  if state.place is :locked(floor) { State { ..state, place: :on(floor) } } else { state }
+}
+
+pub spec fn after_departures(thing: Thing, state: State, stays: [Stay]) -> State {
+  is_posted = state.place == :on(:lobby) and any guest: Guest { guest.belonging == thing }
+  is_taken = any stay in stays {
+    stay.guest.belonging == thing and state.place == :on(stay.floor)
+  }
+
+  if is_posted or is_taken { State { ..state, place: :away } } else { state }
+}
+
+pub spec fn after_weather(state: State) -> State {
+  if is_seen_on(:attic, state) { return State { ..state, condition: :wet } }
+  if is_seen_on(:cellar, state) { return State { ..state, condition: :warm } }
+  fades = state.place is not :away and state.condition is :warm | :ringing
+  if fades { State { ..state, condition: :dusty } } else { state }
 }
