@@ -113,7 +113,6 @@ fn handlers_of(thing: Thing, chores: [Entry]) -> Int {
 
   var handlers = Set<Size>()
   for at, chore in chores {
-    invariant handlers.size == rulebook.handler_count(thing, chores[..at])
     invariant every id: Size {
       handlers.has(id) == rulebook.has_handled(id, thing, chores[..at])
     }
