@@ -83,6 +83,7 @@ spec fn all_stayed(before: [Porter], after: [Porter]) -> Bool {
 
 pub fn Hotel.new(seed: Int) -> Hotel {
   claim result.orders_left == 3 and result.porters.is_empty()
+  claim result.day == 1 and result.week_profit == 0
 
   var rng = random.new(seed)
   Hotel { inventory: Inventory.new(), agency: Agency.new(edit rng), seed }
@@ -252,6 +253,11 @@ pub fn Hotel.pass_night(edit self) -> Outcome {
       + result.bills.sum(bill => bill.total)
       - 4 * (old @stays).size
       - (old @porters).size
+
+  // Every seventh night is followed by a review of what the till has gained since the last one.
+  claim (result.reviewed_profit is not none) == (old @day % 7 == 0)
+  claim (result.reviewed_profit else @week_profit) == old @week_profit + @till - old @till
+  claim result.reviewed_profit is none or @week_profit == 0
 
   // Once the porters have stopped, only unlocking, departures and the weather change anything.
   claim every thing: Thing {
