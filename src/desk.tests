@@ -31,6 +31,9 @@ test "a line that's refused gets a reason, and changes nothing" {
     ("assign hoist noon", "\"noon\" isn't a floor or a shift."),
     ("splash fern", "It already is."),
     ("lock tuba", "The tuba isn't in the hotel."),
+    ("ring the alarm", "Write it like this: ring"),
+    ("night shift", "Write it like this: night"),
+    ("floors", "Nobody here knows how to \"floors\"."),
   )
   var hotel = Hotel.new(1)
   before = replies(edit hotel, ["look"])
