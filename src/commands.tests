@@ -38,3 +38,63 @@ expect parse("carry the cat to the attic") == :order(:cat, :carry_to(:attic))
 expect parse("splash cat") == :order(:cat, :splash)
 expect parse("lock cat") == :order(:cat, :lock)
 expect parse("carry cat") fails :usage(:carry)
+
+const small_words: List<Text> = ["the", "to", "on", "in", "at", "floor", "floors", "shift"]
+
+// Returns the words that the game itself teaches a player.
+fn vocabulary() -> List<Text> {
+  phrases = Verb.all.map(verb => "{verb.name}")
+    + Floor.all.map(floor => floor.location())
+    + Shift.all.map(shift => "{shift.name}")
+    + Thing.all.map(thing => "{thing.label}")
+    + Guest.all.map(guest => guest.title.lower_ascii())
+    + small_words
+  Set.of(phrases.join(" ").words().map(word => "{word}")).keys()
+}
+
+// Returns the words for what a command is done to.
+fn objects_of(command: Command) -> Text {
+  match command {
+    :ring => "desk bell"
+    :accept(guest, floor) => "{guest.title.lower_ascii()} {floor.name}"
+    :order(thing, :carry_to(floor)) => "{thing.label} {floor.name}"
+    :order(thing, _) | :trace(thing) => "{thing.label}"
+    :assign(name, area, shift) =>
+      "{name} {area?.low.name else ""} {area?.high.name else ""} {shift?.name else ""}"
+    :look | :staff | :guests | :foretell | :night | :rules | :help | :quit => ""
+  }
+}
+
+// A line may be refused. Otherwise it has to be read as a command that accounts for all its words.
+fn check_reading(words: [Text]) {
+  parsed = parse(words.join(" ")) catch _ { return }
+  command = parsed else panic("{words} would get no answer")
+  expect Verb.from_name(words[0]) is not none
+  if command is :help { return }
+
+  objects = objects_of(command)
+  rest = words[1..]
+  expect rest.all(word => small_words.has(word) or objects.words().has(word))
+  expect rest.is_empty() or rest.any(word => objects.words().has(word))
+}
+
+test "a stray word is never dropped to make a line into a command" {
+  line = each(
+    "",
+    "ring",
+    "ring the bell",
+    "night",
+    "foretell",
+    "quit",
+    "assign hoist lobby",
+    "accept miss vole first",
+    "carry the cat to the attic",
+    "splash the alarm clock",
+    "lock armour",
+    "trace",
+  )
+  words = line.words().map(word => "{word}")
+  for stray in vocabulary() {
+    for at in 0..=words.size { check_reading(words[..at] + [stray] + words[at..]) }
+  }
+}
