@@ -27,4 +27,5 @@ The game's `rules` page gives the rest.
 - The housekeeper's orders aren't chores, so they count toward no guest's need for bustle, quiet or handling.
 - An order that would change nothing is refused. Unused orders aren't carried over.
 - The till starts at 30 crowns and may go below zero, with no penalty. A week earns one star for breaking even, and another for each 50 crowns of profit.
+- A line starts with its command. Beside the command's operands, small words such as "the" and the rest of a full name are skipped. Any other extra word gets the line refused, except after `help`.
 - The game ends at `quit` or the end of its input. The same seed and lines always give the same game.

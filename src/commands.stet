@@ -48,25 +48,35 @@ pub table Verb | operands: Str         | summary: Str {
 
 pub fn Verb.usage(self) -> Text { "{@name} {@operands}".trim_end() }
 
-// These are skipped, so that "accept Miss Vole on the first floor" works too.
-fn is_filler(word: Str) -> Bool {
-  word is "the" | "to" | "on" | "in" | "at" | "floor" | "floors" | "shift"
-    or Thing.all.any(thing => thing.name != word and thing.label.words().has(word))
-    or Guest.all.any(guest => guest.title.cut(' ').0.equals_no_case_ascii(word))
+// Skips small words and the rest of a full name, so that "accept Miss Vole on the first floor"
+// works too.
+fn without_fillers(words: [Str]) -> List<Str> {
+  named_things = Thing.all.filter(thing => words.has(thing.name))
+  named_guests = Guest.all.filter(guest => words.has(guest.name))
+  kept = words.filter(word => {
+    is_filler = word is "the" | "to" | "on" | "in" | "at" | "floor" | "floors" | "shift"
+      or named_things.any(thing => thing.name != word and thing.label.words().has(word))
+      or named_guests.any(guest => guest.title.cut(' ').0.equals_no_case_ascii(word))
+    not is_filler
+  })
+
+  // With nothing beside them they aren't fillers: "night shift" doesn't mean "night".
+  if kept.is_empty() { words } else { kept }
 }
 
 // Returns none for a line that has nothing on it.
 pub fn parse(line: Str) -> Command? {
   lowered = line.lower_ascii()
-  words = lowered.words().filter(word => not is_filler(word))
+  words = lowered.words().list()
   first = try words.first()
   verb = Verb.from_name(first) else fail Misread.unknown_command(first)
+  operands = without_fillers(words[1..])
 
-  match (verb, words[1..]) {
+  match (verb, operands[..]) {
     (:look, []) => :look
     (:ring, [] | ["bell"]) => :ring
     (:staff, []) => :staff
-    (:assign, [name, _, ..]) => parse_assignment(name, words[2..])
+    (:assign, [name, _, ..]) => parse_assignment(name, operands[1..])
     (:guests, []) => :guests
     (:accept, [name, floor]) => :accept(read_guest(name), read_floor(floor))
     (:carry, [thing, floor]) => :order(read_thing(thing), :carry_to(read_floor(floor)))
