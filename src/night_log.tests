@@ -40,6 +40,26 @@ test "a circular chore is told once, with a count of its laps" {
     """
 }
 
+test "a circle that other steps lead up to says how many of them go round" {
+  var inventory = Inventory.new()
+  staff = [Habit.wash_dusty, :polish_wet, :water_shiny].map(habit => Porter {
+    name: habit.surname,
+    habit,
+    area: Area.between(:second, :second),
+  })
+
+  var page = Page.new()
+  write(edit page, chores.work_night(edit inventory, staff, [], 1))
+
+  expect page.lines[1..6].join("\n") == """
+    The piano, dusty on the second floor:
+      evening   Suds washes it and leaves it wet.
+                That sets off Buffle, who polishes it until it shines.
+                That sets off Drizzle, who waters it.
+                Round it goes again: the last 2 steps, 3 times more.
+    """
+}
+
 test "a chain is followed from one shift to the next" {
   var hotel = staffed_hotel()
   _ = hotel.assign("drizzle", none, :dawn)
