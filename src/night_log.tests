@@ -33,7 +33,7 @@ test "a circular chore is told once, with a count of its laps" {
     The helmet, wet in the lobby:
       evening   Buffle polishes it until it shines.
                 That sets off Drizzle, who waters it.
-                Round it goes again, 3 times more.
+                Round it goes again: the last 2 steps, 3 times more.
 
     Out of actions: Buffle and Drizzle.
     Did nothing: Hoist.
@@ -142,11 +142,19 @@ fn read_step(line: Str, staff: [Porter]) -> Step {
 }
 
 // A porter has four actions, so no circle can go round more often than this.
-table further_laps(line: Str) -> Int? {
-  "Round it goes again, once more."    => 1
-  "Round it goes again, twice more."   => 2
-  "Round it goes again, 3 times more." => 3
-  else                                 => none
+table further_laps(words: Str) -> Int? {
+  "once more."    => 1
+  "twice more."   => 2
+  "3 times more." => 3
+  else            => none
+}
+
+data Repeat { steps: Int, laps: Int }
+
+// Reads a line such as "Round it goes again: the last 2 steps, once more.".
+fn read_repeat(line: Str) -> Repeat? {
+  (steps, laps) = (try line.strip_prefix("Round it goes again: the last ")).cut_text(" steps, ")
+  Repeat { steps: try steps.to_int(), laps: try further_laps(try laps) }
 }
 
 // Turns one thing's paragraph back into chores, and checks each "That sets off" on the way. It
@@ -156,12 +164,9 @@ fn read_chain(paragraph: [Text], day: Int, staff: [Porter], stays: [Stay]) -> Li
   var chain = List<Entry>(), shift: Shift? = none
   for line in paragraph[1..] {
     now = chain.last()?.after else start
-    if further_laps(line.trim()) is some(laps) {
-      // The circle is all that has happened since the thing was last as it is now.
-      from = chain.find_last_where(entry => entry.before == now)
-        else panic("the thing hasn't come full circle")
-      lap = copy chain[from..]
-      for _ in 0..laps { chain.extend(lap) }
+    if read_repeat(line.trim()) is some(repeat) {
+      lap = copy chain[chain.size - repeat.steps..]
+      for _ in 0..repeat.laps { chain.extend(lap) }
       continue
     }
 
