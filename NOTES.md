@@ -20,7 +20,7 @@ The game's `rules` page gives the rest.
 - A new porter starts on all floors in the evening. Every porter always has one shift and one unbroken range of floors, so nobody can be sent off duty.
 - Nothing is carried up from the attic or down from the cellar, and such a thing doesn't set a carrier off.
 - A porter's bell counts too: if the desk bell is struck in the night, one porter arrives in the morning, however often it was struck. The player can ring it wherever it is.
-- The night log has a paragraph for each thing, in the order of their first chores. "That sets off" means that the thing was no work for that porter until the step before. "Round it goes again" repeats the steps since the thing was last in the same place and condition, by the same porters.
+- The night log has a paragraph for each thing, in the order of their first chores. "That sets off" means that the thing was no work for that porter until the step before.
 - Four guests call each day, and all twenty call once in five days. Turning one away is free. A booking can't be changed.
 - A guest who returns for lost property finds it where and as it is. Otherwise a belonging always arrives in the same condition.
 - A locked thing is out of every porter's reach until the morning, or until it's carried, and still counts for the guests on its floor.

@@ -25,7 +25,10 @@ fn write_chain(edit page: Page, night: Night, chain: [Entry]) {
     for step in at..at + (circle?.length else 1) { write_step(edit page, night, chain, step) }
 
     if circle is some(found) {
-      page.item(margin(""), "Round it goes again, {prose.times(found.laps - 1)} more.")
+      page.item(
+        margin(""),
+        "Round it goes again: the last {found.length} steps, {prose.times(found.laps - 1)} more.",
+      )
       at += found.length * found.laps
     } else {
       at += 1
