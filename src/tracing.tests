@@ -1,6 +1,6 @@
 import random
 import ./drawing
-import ./house { Shift }
+import ./house { Floor, Shift }
 import ./orders
 import ./reading
 import ./things { Condition, State }
@@ -49,6 +49,18 @@ test "the housekeeper's work is traced too" {
       day 2              Mrs Plumb lets it out of the cabinet.
     It's now on the third floor, and wet.
     """
+}
+
+test "carrying a locked thing is traced as letting it out, and as a move only if it moved" {
+  (floor, step) = each(
+    (Floor.first, "Mrs Plumb lets it out of the cabinet."),
+    (Floor.attic, "Mrs Plumb lets it out of the cabinet, and carries it to the attic."),
+  )
+  var hotel = Hotel.new(1), page = Page.new()
+  for order in [orders.Order.lock, :carry_to(floor)] { _ = hotel.give_order(:cat, order) }
+  write(edit page, hotel, :cat)
+
+  expect reading.sentences(page.lines[1..])[2] == "  day 1              {step}"
 }
 
 // Returns how a step that isn't a porter's says that a thing was left.
