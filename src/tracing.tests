@@ -3,7 +3,7 @@ import ./drawing
 import ./house { Floor, Shift }
 import ./orders
 import ./reading
-import ./things { Condition, State }
+import ./things { Condition, Place, State }
 
 fn trace_text(hotel: Hotel, thing: Thing) -> Text {
   var page = Page.new()
@@ -73,8 +73,11 @@ fn after_event(words: Str, before: State) -> State {
   }
 
   floor = before.place.floor() else panic("nothing happens to a thing that's away")
-  if words.starts_with("Mrs Plumb carries it to ") {
-    return State { ..before, place: :on(reading.floor_in(words)) }
+  if words.contains(" carries it to ") {
+    to = reading.floor_in(words)
+    release = if before.place is :locked(_) { "lets it out of the cabinet, and " } else { "" }
+    expect words == "Mrs Plumb {release}carries it to {to.title}." and to != floor
+    return State { ..before, place: :on(to) }
   }
 
   meanings: List<(Text, State)> = [
@@ -94,6 +97,20 @@ fn after_event(words: Str, before: State) -> State {
   ]
   meaning = meanings.first_where(each => each.0 == words) else panic("this makes no sense: {words}")
   meaning.1
+}
+
+test "every order is told as just what it does to a thing, however the thing was" {
+  floor = each(Floor.all)
+  for place in [Place.on(floor), :locked(floor)] {
+    for order in Floor.all.map(to => orders.Order.carry_to(to)) + [:splash, :lock] {
+      for condition in Condition.all {
+        before = State { place, condition }
+        after = order.applied_to(:cat, before) catch :already_done(_) { continue }
+        entry = Entry { day: 1, cause: :order, thing: :cat, before, after }
+        expect after_event(order_text(entry, "it"), before) == after
+      }
+    }
+  }
 }
 
 test "in any game, a printed trace leads to the thing, by the same chores as the nights had" (
