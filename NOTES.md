@@ -23,7 +23,7 @@ The game's `rules` page gives the rest.
 - The night log has a paragraph for each thing, in the order of their first chores. "That sets off" means that the thing was no work for that porter until the step before.
 - Four guests call each day, and all twenty call once in five days. Turning one away is free. A booking can't be changed.
 - A guest who returns for lost property finds it where and as it is. Otherwise a belonging always arrives in the same condition.
-- A locked thing is out of every porter's reach until the morning, or until it's carried, and still counts for the guests on its floor.
+- A locked thing is out of every porter's reach until the morning, or until it's carried, and still counts for the guests on its floor. Carrying it to the floor that it's on just lets it out.
 - The housekeeper's orders aren't chores, so they count toward no guest's need for bustle, quiet or handling.
 - An order that would change nothing is refused. Unused orders aren't carried over.
 - The till starts at 30 crowns and may go below zero, with no penalty. A week earns one star for breaking even, and another for each 50 crowns of profit.

@@ -38,19 +38,22 @@ fn event(entry: Entry, hotel: Hotel) -> Text {
     :arrival => "Its owner leaves it {entry.after.place.location()}, {entry.after.condition.name}."
     :departure => "It goes home from {entry.before.place.title()}."
     :order => order_text(entry, "it")
-    :unlocking => "Mrs Plumb lets it out of the cabinet."
+    :unlocking => "{release_text("it")}."
     :weather => weather_text(entry, "it")
   }
 }
 
 pub fn order_text(entry: Entry, object: Str) -> Text {
   if entry.after.place == entry.before.place { return "Mrs Plumb empties a jug over {object}." }
-  if entry.after.place is :locked(floor) {
-    "Mrs Plumb locks {object} in the glass cabinet {floor.location()}."
-  } else {
-    "Mrs Plumb carries {object} to {entry.after.place.title()}."
+  match (entry.before.place, entry.after.place) {
+    (_, :locked(floor)) => "Mrs Plumb locks {object} in the glass cabinet {floor.location()}."
+    (:locked(from), :on(to)) if from == to => "{release_text(object)}."
+    (:locked(_), to) => "{release_text(object)}, and carries it to {to.title()}."
+    (_, to) => "Mrs Plumb carries {object} to {to.title()}."
   }
 }
+
+fn release_text(object: Str) -> Text { "Mrs Plumb lets {object} out of the cabinet" }
 
 pub fn weather_text(entry: Entry, object: Str) -> Text {
   match entry.after.condition {
