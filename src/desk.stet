@@ -58,6 +58,42 @@ fn obey(edit hotel: Hotel, edit page: Page, command: Command) {
       and hotel.till == old hotel.till
   }
 
+  // The hotel's own claims hold for the player's commands: each is handed over as it was given, is
+  // refused only if the hotel refuses it, and has nothing else done before or after it.
+  claim before Hotel.assign(given, name, area, shift) {
+    identical(given, old hotel) and command == :assign(name, area, shift)
+  }
+
+  claim before Hotel.accept(given, guest, floor) {
+    identical(given, old hotel) and command == :accept(guest, floor)
+  }
+
+  claim before Hotel.give_order(given, thing, order) {
+    identical(given, old hotel) and command == :order(thing, order)
+  }
+
+  claim before Hotel.foretell(given) { identical(given, old hotel) }
+
+  // A foretelling passes a night in a copy of the hotel, and either kind of night may ring.
+  claim before Hotel.pass_night(given) { command is :foretell or identical(given, old hotel) }
+  claim before Hotel.ring(given) { command is :night | :foretell or identical(given, old hotel) }
+
+  claim if fails {
+    Hotel.assign failed or Hotel.accept failed or Hotel.give_order failed or Hotel.foretell failed
+  }
+
+  claim if succeeds {
+    match command {
+      :ring => any Hotel.ring(left) returned _ { identical(hotel, left) }
+      :assign(_, _, _) => any Hotel.assign(left) returned _ { identical(hotel, left) }
+      :accept(_, _) => any Hotel.accept(left) returned _ { identical(hotel, left) }
+      :order(_, _) => any Hotel.give_order(left) returned _ { identical(hotel, left) }
+      :foretell => any Hotel.foretell(left) returned _ { identical(hotel, left) }
+      :night => any Hotel.pass_night(left) returned _ { identical(hotel, left) }
+      :look | :staff | :guests | :trace(_) | :rules | :help | :quit => true
+    }
+  }
+
   match command {
     :look => screens.look(edit page, hotel)
     :ring => {
