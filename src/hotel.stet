@@ -265,6 +265,8 @@ pub fn Hotel.pass_night(edit self) -> Outcome {
       == rulebook.after_morning(thing, state_after(at_breakfast, thing), old @stays)
   }
 
+  claim rulebook.adds_morning_steps(at_breakfast, @inventory.journal, @day)
+
   // One porter comes if another struck the desk bell. Nobody else does, and nobody's post changes.
   claim (result.summoned is not none) == rulebook.is_bell_struck(result.night.chores, old @porters)
   claim @porters

@@ -7,6 +7,7 @@ import ./things { Condition, State, Thing }
 
 pub fn unlock_cabinets(edit inventory: Inventory, day: Int) {
   claim adds_no_chores(old inventory.journal, inventory.journal)
+  claim rulebook.adds_morning_steps(old inventory.journal, inventory.journal, day)
   claim every thing: Thing {
     inventory.state(thing) == rulebook.after_unlocking((old inventory).state(thing))
   }
@@ -29,6 +30,7 @@ pub fn unlock_cabinets(edit inventory: Inventory, day: Int) {
 // Anywhere else, it stays on as lost property.
 pub fn see_off(edit inventory: Inventory, stays: [Stay], day: Int) {
   claim adds_no_chores(old inventory.journal, inventory.journal)
+  claim rulebook.adds_morning_steps(old inventory.journal, inventory.journal, day)
   claim every thing: Thing {
     inventory.state(thing) == rulebook.after_departures(thing, (old inventory).state(thing), stays)
   }
@@ -59,6 +61,7 @@ table weathered(floor: Floor, condition: Condition) -> Condition {
 // Returns the entries that this adds to the journal.
 pub fn apply_weather(edit inventory: Inventory, day: Int) -> List<Entry> {
   claim adds_no_chores(old inventory.journal, inventory.journal)
+  claim rulebook.adds_morning_steps(old inventory.journal, inventory.journal, day)
   claim every thing: Thing {
     inventory.state(thing) == rulebook.after_weather((old inventory).state(thing))
   }

@@ -164,6 +164,20 @@ pub spec fn after_morning(thing: Thing, state: State, stays: [Stay]) -> State {
   after_weather(after_departures(thing, after_unlocking(state), stays))
 }
 
+// Says whether all that a journal has gained is dated this morning, and names what really did it.
+pub spec fn adds_morning_steps(before: [Entry], after: [Entry], day: Int) -> Bool {
+  every at in before.size..after.size { after[at].day == day and is_morning_step(after[at]) }
+}
+
+spec fn is_morning_step(entry: Entry) -> Bool {
+  entry.after != entry.before and match entry.cause {
+    :unlocking => entry.after == after_unlocking(entry.before)
+    :departure => entry.after == State { ..entry.before, place: :away }
+    :weather => entry.after == after_weather(entry.before)
+    :chore(_, _) | :arrival | :order => false
+  }
+}
+
 pub spec fn after_unlocking(state: State) -> State {
   if state.place is :locked(floor) { State { ..state, place: :on(floor) } } else { state }
 }
