@@ -140,6 +140,11 @@ test "in any game, breakfast goes by the needs as they're worded, and by what wa
       }
 
       expect page.lines[0].starts_with(guest.title) and page.lines[0].ends_with(" pays {pays}.")
+
+      var prophecy = Page.new()
+      write_prophecy(edit prophecy, [bill])
+      expect prophecy.lines[1] == "{guest.title} would pay {fees + tip}."
+      expect prophecy.lines[2..] == page.lines[1..]
     }
   }
 }

@@ -14,6 +14,13 @@ test "the opening's advice earns a tip" {
   expect replies(edit hotel, ["ring", "accept vole 1", "night"]).contains("Miss Vole is enchanted")
 }
 
+test "the README's advice gives Buffle the last word" {
+  var hotel = Hotel.new(7)
+  _ = replies(edit hotel, ["ring", "ring", "ring", "accept vole 1", "accept bluster 2"])
+  expect replies(edit hotel, ["assign buffle dawn"]) == "Buffle has the dawn shift: all floors.\n"
+  expect replies(edit hotel, ["night"]).contains("+9  my helmet shiny")
+}
+
 test "help lists every command, and the rules give the limits" {
   var hotel = Hotel.new(1)
   verb = each(Verb.all)
