@@ -91,7 +91,8 @@ fn circle_at_start(chain: [Entry]) -> Circle? {
 fn write_roll_call(edit page: Page, night: Night) {
   var counts = List.filled(night.porters.size, 0)
   for entry in night.chores {
-    if entry.cause is :chore(id, _) { counts[id] += 1 }
+    :chore(id, _) = entry.cause else panic("a night holds only chores")
+    counts[id] += 1
   }
 
   for (label, count) in [("Out of actions", chores.actions_each_shift), ("Did nothing", 0)] {

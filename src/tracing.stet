@@ -59,6 +59,7 @@ pub fn weather_text(entry: Entry, object: Str) -> Text {
   match entry.after.condition {
     :wet => "The roof leaks on {object}."
     :warm => "The boiler warms {object}."
-    else => "Dust settles on {object}, no longer {entry.before.condition.name}."
+    :dusty => "Dust settles on {object}, no longer {entry.before.condition.name}."
+    :shiny | :ringing | :bagged => panic("the weather only wets, warms or dusts")
   }
 }
