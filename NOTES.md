@@ -1,11 +1,7 @@
 # Notes
 
 ## Open questions about the spec
-- **Who takes a direct order?** A porter acts only on their habit, so an order can't go to one. Orders go to the housekeeper, who isn't a porter.
-- **May a porter carry something out of their area?** Yes, by one flight of stairs. The habit has to be set off inside the area, and the thing is put down wherever the stairs end.
-- **Does every strike of the bell by a porter bring another?** No: one porter arrives in the morning, however often it was struck. The spec speaks only of the player's rings. The alternatives are one for each strike, which lets the staff grow exponentially, or none, so that nobody joins the payroll unasked.
-- **Can a porter have floors that aren't next to each other?** No, an area is one unbroken range. So `assign hoist 1 3` means `1-3`, as its reply shows, and includes the second floor. The alternatives are to allow any set of floors, or to refuse that line.
-- **Does the game end?** The spec gives no ending, and porters stay forever. So play goes on until the player quits, with a review each week to aim at. Nothing is saved.
+None.
 
 ## Rules that must always hold
 1. Each time I ring the bell, one new porter comes. No porter ever leaves or changes habit.
@@ -14,21 +10,30 @@
 4. No porter takes more than four actions in a shift, so every night ends, even with circular chores.
 5. Every thing is in exactly one place, and its trace leads there with no gaps, naming who did each step.
 6. A guest pays for the needs that were met, however that came about, and for no others.
-7. I get three direct orders a day, and a command that's refused costs me nothing.
+7. I get three direct orders a day, and no more than three of a day's orders ever stand. A command that's refused costs me nothing.
+8. After `undo`, the game goes on exactly as if I had never typed the line that it took back. No past night or morning changes.
+9. A foretelling changes nothing, and comes true in every part if I go straight to bed.
+10. However I book, move and undo, a guest has one room at most, and a floor has two guests at most.
 
 ## Other rules that a player would notice
 The game's `rules` page gives the rest.
 - Hoist, Buffle and Drizzle always come first, and the other ten habits in an order set by the seed. After that come cousins, such as Hoist-2, without limit.
-- A new porter starts on all floors in the evening. Every porter always has one shift and one unbroken range of floors, so nobody can be sent off duty.
+- A new porter starts on all floors in the evening. Every porter always has one shift and one unbroken range of floors, so nobody can be sent off duty. `assign hoist 1 3` means floors 1 to 3.
+- A porter may carry a thing out of their area, by one flight of stairs.
 - Nothing is carried up from the attic or down from the cellar, and such a thing doesn't set a carrier off.
-- The player can ring the desk bell wherever it is.
+- The player can ring the desk bell wherever it is. If porters strike it, one porter arrives in the morning, however often it was struck.
 - Locking, unlocking and the weather count as changes that draw a porter. Among things that have never been touched, a porter starts from the lowest floor.
 - The night log has a paragraph for each thing, in the order of their first chores. "That sets off" means that the thing was no work for that porter until the step before.
-- Four guests call each day, and all twenty call once in days 1 to 5, once in days 6 to 10, and so on. Turning one away is free. A booking can't be changed.
+- Four guests call each day, and all twenty call once in days 1 to 5, once in days 6 to 10, and so on. Turning one away is free.
+- `move` gives one of tonight's guests another room, for free. They keep their place in lists and bills, and their belonging stays where it is. It's refused if they have no room, then if they're on that floor already, and then if it has no free room.
 - A guest who returns for lost property finds it where and as it is. Otherwise a belonging always arrives in the same condition.
 - A locked thing is out of every porter's reach until the morning, or until it's carried, and still counts for the guests on its floor. Carrying it to the floor that it's on just lets it out.
-- The housekeeper's orders aren't chores, so they count toward no guest's need for bustle, quiet or handling.
+- Direct orders go to the housekeeper, who isn't a porter. They aren't chores, so they count toward no guest's need for bustle, quiet or handling.
 - An order that would change nothing is refused. Unused orders aren't carried over.
+- Foretelling is free, even with no orders left. `foretell` ends with breakfast's "Takings" line.
+- `foretell THING` is refused if the thing is out of the hotel. Otherwise it gives the thing's paragraph of tonight's log, and its state after the dawn shift, before the morning changes it.
+- It then lists, in hiring order, each porter whom that state would set off, floors and shift aside, with the first reason that applies: they don't cover the floor, the thing's last chore is in a later shift, or they run out of actions. The things that those are spent on are named once each, in the order that the porter first handles them.
+- `undo` takes back today's latest assignment, booking, move or order that still stands, even an assignment that changed nothing. It passes over rings, pages, foretellings and refused lines. A line that was refused stays refused, even once what stood in its way is taken back.
 - The till starts at 30 crowns and may go below zero, with no penalty. A week earns one star for breaking even, and another for each 50 crowns of profit, up to five.
 - A line starts with its command. Beside the command's operands, small words such as "the" and the rest of a full name are skipped. Any other extra word gets the line refused, except after `help`.
-- The game ends at `quit` or the end of its input. The same seed and lines always give the same game.
+- The game ends at `quit` or the end of its input, and not at five stars. Nothing is saved. The same seed and lines always give the same game.
