@@ -10,6 +10,10 @@ pub fn write(edit page: Page, outcome: Outcome) {
   page.heading("Breakfast")
   for bill in outcome.bills { write_bill(edit page, bill) }
   if not outcome.bills.is_empty() { page.gap() }
+  write_takings(edit page, outcome)
+}
+
+fn write_takings(edit page: Page, outcome: Outcome) {
   page.say(
     "Takings {outcome.takings()}, breakfasts {outcome.breakfasts()}, wages {outcome.wages()}: {result_text(outcome.profit())}."
   )
@@ -55,16 +59,18 @@ fn write_review(edit page: Page, profit: Int) {
   )
 }
 
-pub fn write_prophecy(edit page: Page, foretold: [Bill]) {
+pub fn write_prophecy(edit page: Page, foretold: Outcome) {
   page.say("Mrs Plumb peers into her teacup.")
-  if foretold.is_empty() {
+  if foretold.bills.is_empty() {
     page.say("\"I see no guests,\" she says, \"because you haven't accepted any.\"")
   }
 
-  for bill in foretold {
+  for bill in foretold.bills {
     page.say("{bill.stay.guest.title} would pay {bill.total}.")
     write_verdicts(edit page, bill)
   }
+
+  write_takings(edit page, foretold)
 }
 
 fn result_text(profit: Int) -> Text {

@@ -115,7 +115,12 @@ test "in any game, breakfast goes by the needs as they're worded, and by what wa
     var states = Map.of(Thing.all, thing => (thing, hotel.inventory.state(thing)))
     foretold = hotel.foretell()
     outcome = hotel.pass_night()
-    expect foretold == outcome.bills
+    expect foretold == outcome
+
+    var served = Page.new(), whole_prophecy = Page.new()
+    write(edit served, outcome)
+    write_prophecy(edit whole_prophecy, foretold)
+    expect whole_prophecy.lines.last() == served.lines.last()
 
     for chore in outcome.night.chores { states[chore.thing] = chore.after }
     for bill in outcome.bills {
@@ -142,9 +147,9 @@ test "in any game, breakfast goes by the needs as they're worded, and by what wa
       expect page.lines[0].starts_with(guest.title) and page.lines[0].ends_with(" pays {pays}.")
 
       var prophecy = Page.new()
-      write_prophecy(edit prophecy, [bill])
+      write_prophecy(edit prophecy, Outcome { ..foretold, bills: [bill] })
       expect prophecy.lines[1] == "{guest.title} would pay {fees + tip}."
-      expect prophecy.lines[2..] == page.lines[1..]
+      expect prophecy.lines[2..prophecy.lines.size - 1] == page.lines[1..]
     }
   }
 }

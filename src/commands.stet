@@ -38,7 +38,7 @@ pub table Verb | operands: Str         | summary: Str {
   carry        | "THING FLOOR"         | "order: take a thing to any floor"
   splash       | "THING"               | "order: make a thing wet"
   lock         | "THING"               | "order: keep a thing from the porters tonight"
-  foretell     | ""                    | "order: learn which needs tonight would meet"
+  foretell     | ""                    | "learn what tonight would earn"
   night        | ""                    | "go to bed, and let the porters work"
   trace        | "THING"               | "follow a thing, porter by porter"
   rules        | ""                    | "learn how the hotel works"

@@ -44,8 +44,9 @@ pub fn answer(edit hotel: Hotel, line: Str) -> Reply {
 }
 
 fn obey(edit hotel: Hotel, edit page: Page, command: Command) {
-  // It costs nothing to be refused, or to read a page.
-  claim if fails or command is :look | :staff | :guests | :trace(_) | :rules | :help | :quit {
+  // It costs nothing to be refused, to read a page or to hear a foretelling.
+  claim if fails
+      or command is :look | :staff | :guests | :foretell | :trace(_) | :rules | :help | :quit {
     identical(hotel, old hotel)
   }
 
@@ -54,7 +55,7 @@ fn obey(edit hotel: Hotel, edit page: Page, command: Command) {
   claim hotel.day == old hotel.day + Int(command is :night)
   claim if succeeds and command is not :night {
     hotel.porters.size == (old hotel.porters).size + Int(command is :ring)
-      and hotel.orders_left == old hotel.orders_left - Int(command is :order(_, _) | :foretell)
+      and hotel.orders_left == old hotel.orders_left - Int(command is :order(_, _))
       and hotel.till == old hotel.till
   }
 
@@ -79,7 +80,7 @@ fn obey(edit hotel: Hotel, edit page: Page, command: Command) {
   claim before Hotel.ring(given) { command is :night | :foretell or identical(given, old hotel) }
 
   claim if fails {
-    Hotel.assign failed or Hotel.accept failed or Hotel.give_order failed or Hotel.foretell failed
+    Hotel.assign failed or Hotel.accept failed or Hotel.give_order failed
   }
 
   claim if succeeds {
@@ -88,9 +89,8 @@ fn obey(edit hotel: Hotel, edit page: Page, command: Command) {
       :assign(_, _, _) => any Hotel.assign(left) returned _ { identical(hotel, left) }
       :accept(_, _) => any Hotel.accept(left) returned _ { identical(hotel, left) }
       :order(_, _) => any Hotel.give_order(left) returned _ { identical(hotel, left) }
-      :foretell => any Hotel.foretell(left) returned _ { identical(hotel, left) }
       :night => any Hotel.pass_night(left) returned _ { identical(hotel, left) }
-      :look | :staff | :guests | :trace(_) | :rules | :help | :quit => true
+      :look | :staff | :guests | :foretell | :trace(_) | :rules | :help | :quit => true
     }
   }
 
@@ -112,10 +112,7 @@ fn obey(edit hotel: Hotel, edit page: Page, command: Command) {
       page.say(tracing.order_text(entry, "the {thing.label}"))
       page.say(screens.orders_left(hotel))
     }
-    :foretell => {
-      breakfast.write_prophecy(edit page, hotel.foretell())
-      page.say(screens.orders_left(hotel))
-    }
+    :foretell => breakfast.write_prophecy(edit page, hotel.foretell())
     :night => {
       outcome = hotel.pass_night()
       night_log.write(edit page, outcome.night)

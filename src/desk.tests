@@ -28,6 +28,17 @@ test "help lists every command, and the rules give the limits" {
   expect replies(edit hotel, ["rules"]).contains("3 orders a day")
 }
 
+test "foretelling needs no order, and ends with the takings even if there are no guests" {
+  var hotel = Hotel.new(7)
+  _ = replies(edit hotel, ["ring", "lock cat", "lock fern", "lock piano"])
+  expect replies(edit hotel, ["foretell"]) == """
+    Mrs Plumb peers into her teacup.
+    "I see no guests," she says, "because you haven't accepted any."
+    Takings 0, breakfasts 0, wages 1: a loss of 1 crown.
+
+    """
+}
+
 test "a line that's refused gets a reason, and changes nothing" {
   (line, reason) = each(
     ("accept vole", "Write it like this: accept GUEST FLOOR"),
@@ -136,7 +147,6 @@ fn Move.make(self, edit hotel: Hotel) {
     :carry(thing, floor) => _ = hotel.give_order(thing, :carry_to(floor))
     :splash(thing) => _ = hotel.give_order(thing, :splash)
     :lock(thing) => _ = hotel.give_order(thing, :lock)
-    :ask(:foretell) => _ = hotel.foretell()
     :night | :ask(:night) => _ = hotel.pass_night()
     :ask(_) | :trace(_) => {}
     :noise(text) => _ = answer(edit hotel, text)  // It may happen to spell a command.

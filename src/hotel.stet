@@ -185,19 +185,10 @@ pub fn Hotel.give_order(edit self, thing: Thing, order: Order) -> Entry {
   @inventory.record(@day, :order, thing, after)
 }
 
-// Spends an order to learn what tonight's bills would be if nothing else changed.
-pub fn Hotel.foretell(edit self) -> List<Bill> {
-  claim succeeds == (old @orders_left > 0)
-  claim if fails {
-    identical(self, old self)
-  } else {
-    identical(self, Hotel { ..old self, orders_left: old @orders_left - 1 })
-  }
-
-  if @orders_left == 0 { fail Refusal.no_orders_left }
-  @orders_left -= 1
+// Returns how tonight would go if nothing else changed.
+pub fn Hotel.foretell(self) -> Outcome {
   var imagined = copy self
-  imagined.pass_night().bills
+  imagined.pass_night()
 }
 
 pub data Outcome {

@@ -72,10 +72,10 @@ test "there are three orders a day, and a pointless one isn't spent" {
 
   _ = hotel.give_order(:cat, :splash)
   _ = hotel.give_order(:cat, :carry_to(:attic))
-  _ = hotel.foretell()
+  _ = hotel.give_order(:piano, :lock)
   expect hotel.inventory.state(:cat) == State { place: :on(:attic), condition: :wet }
   expect hotel.give_order(:cat, :lock) fails Refusal.no_orders_left
-  expect hotel.foretell() fails Refusal.no_orders_left
+  expect hotel.foretell().night.day == 1
 
   _ = hotel.pass_night()
   expect hotel.orders_left == 3
@@ -90,7 +90,7 @@ test "a locked thing is safe from porters for one night, and still counts for a 
   foretold = hotel.foretell()
   outcome = hotel.pass_night()
 
-  expect outcome.takings() == 4 and outcome.bills == foretold
+  expect outcome.takings() == 4 and outcome == foretold
   expect hotel.inventory.state(:fern) == State { place: :on(:second), condition: :wet }
 }
 

@@ -66,9 +66,10 @@ pub fn rules(edit page: Page) {
 
   page.heading("The house")
   bullet(edit page, "A thing is dusty, wet, shiny, warm, ringing or bagged, one at a time.")
+  bullet(edit page, "Mrs Plumb takes {orders.each_day} orders a day: carry, splash or lock.")
   bullet(
     edit page,
-    "Mrs Plumb takes {orders.each_day} orders a day: carry, splash, lock or foretell.",
+    "She foretells tonight's bills for free. It all comes true if you go straight to bed.",
   )
   bullet(
     edit page,
