@@ -59,8 +59,10 @@ fn write_review(edit page: Page, profit: Int) {
   )
 }
 
+pub const teacup_line: Str = "Mrs Plumb peers into her teacup."
+
 pub fn write_prophecy(edit page: Page, foretold: Outcome) {
-  page.say("Mrs Plumb peers into her teacup.")
+  page.say(teacup_line)
   if foretold.bills.is_empty() {
     page.say("\"I see no guests,\" she says, \"because you haven't accepted any.\"")
   }

@@ -12,7 +12,7 @@ pub type Command =
   | guests
   | accept(Guest, Floor)
   | order(Thing, Order)
-  | foretell
+  | foretell(Thing?)
   | night
   | trace(Thing)
   | rules
@@ -38,7 +38,7 @@ pub table Verb | operands: Str         | summary: Str {
   carry        | "THING FLOOR"         | "order: take a thing to any floor"
   splash       | "THING"               | "order: make a thing wet"
   lock         | "THING"               | "order: keep a thing from the porters tonight"
-  foretell     | ""                    | "learn what tonight would earn"
+  foretell     | "[THING]"             | "learn tonight's bills, or one thing's fate"
   night        | ""                    | "go to bed, and let the porters work"
   trace        | "THING"               | "follow a thing, porter by porter"
   rules        | ""                    | "learn how the hotel works"
@@ -82,7 +82,8 @@ pub fn parse(line: Str) -> Command? {
     (:carry, [thing, floor]) => :order(read_thing(thing), :carry_to(read_floor(floor)))
     (:splash, [thing]) => :order(read_thing(thing), :splash)
     (:lock, [thing]) => :order(read_thing(thing), :lock)
-    (:foretell, []) => :foretell
+    (:foretell, []) => :foretell(none)
+    (:foretell, [thing]) => :foretell(read_thing(thing))
     (:night, []) => :night
     (:trace, [thing]) => :trace(read_thing(thing))
     (:rules, []) => :rules

@@ -31,6 +31,7 @@ expect parse("accept vole roof") fails :not_a_floor("roof")
 test "a thing can be called by its full label" {
   thing = each(Thing.all)
   expect parse("trace the {thing.label}") == :trace(thing)
+  expect parse("foretell the {thing.label}") == :foretell(thing)
 }
 
 expect parse("trace dog") fails :not_a_thing("dog")
@@ -58,10 +59,10 @@ fn objects_of(command: Command) -> Text {
     :ring => "desk bell"
     :accept(guest, floor) => "{guest.title.lower_ascii()} {floor.name}"
     :order(thing, :carry_to(floor)) => "{thing.label} {floor.name}"
-    :order(thing, _) | :trace(thing) => "{thing.label}"
+    :order(thing, _) | :trace(thing) | :foretell(some(thing)) => "{thing.label}"
     :assign(name, area, shift) =>
       "{name} {area?.low.name else ""} {area?.high.name else ""} {shift?.name else ""}"
-    :look | :staff | :guests | :foretell | :night | :rules | :help | :quit => ""
+    :look | :staff | :guests | :foretell(none) | :night | :rules | :help | :quit => ""
   }
 }
 
@@ -85,6 +86,7 @@ test "a stray word is never dropped to make a line into a command" {
     "ring the bell",
     "night",
     "foretell",
+    "foretell the stuffed moose",
     "quit",
     "assign hoist lobby",
     "accept miss vole first",

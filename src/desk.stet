@@ -2,12 +2,14 @@
 import printf
 import ./breakfast
 import ./commands { Command, Misread }
+import ./fates
 import ./hotel { Hotel, Refusal }
 import ./manual
 import ./night_log
 import ./orders { Objection }
 import ./page { Page }
 import ./screens
+import ./teacup
 import ./tracing
 
 pub data Reply { lines: List<Text>, ends_game: Bool = false }
@@ -46,7 +48,7 @@ pub fn answer(edit hotel: Hotel, line: Str) -> Reply {
 fn obey(edit hotel: Hotel, edit page: Page, command: Command) {
   // It costs nothing to be refused, to read a page or to hear a foretelling.
   claim if fails
-      or command is :look | :staff | :guests | :foretell | :trace(_) | :rules | :help | :quit {
+      or command is :look | :staff | :guests | :foretell(_) | :trace(_) | :rules | :help | :quit {
     identical(hotel, old hotel)
   }
 
@@ -74,13 +76,18 @@ fn obey(edit hotel: Hotel, edit page: Page, command: Command) {
   }
 
   claim before Hotel.foretell(given) { identical(given, old hotel) }
+  claim before fates.foretell(given, thing) {
+    identical(given, old hotel) and command == :foretell(thing)
+  }
 
   // A foretelling passes a night in a copy of the hotel, and either kind of night may ring.
-  claim before Hotel.pass_night(given) { command is :foretell or identical(given, old hotel) }
-  claim before Hotel.ring(given) { command is :night | :foretell or identical(given, old hotel) }
+  claim before Hotel.pass_night(given) { command is :foretell(_) or identical(given, old hotel) }
+  claim before Hotel.ring(given) {
+    command is :night | :foretell(_) or identical(given, old hotel)
+  }
 
   claim if fails {
-    Hotel.assign failed or Hotel.accept failed or Hotel.give_order failed
+    Hotel.assign failed or Hotel.accept failed or Hotel.give_order failed or fates.foretell failed
   }
 
   claim if succeeds {
@@ -90,7 +97,7 @@ fn obey(edit hotel: Hotel, edit page: Page, command: Command) {
       :accept(_, _) => any Hotel.accept(left) returned _ { identical(hotel, left) }
       :order(_, _) => any Hotel.give_order(left) returned _ { identical(hotel, left) }
       :night => any Hotel.pass_night(left) returned _ { identical(hotel, left) }
-      :look | :staff | :guests | :foretell | :trace(_) | :rules | :help | :quit => true
+      :look | :staff | :guests | :foretell(_) | :trace(_) | :rules | :help | :quit => true
     }
   }
 
@@ -112,7 +119,8 @@ fn obey(edit hotel: Hotel, edit page: Page, command: Command) {
       page.say(tracing.order_text(entry, "the {thing.label}"))
       page.say(screens.orders_left(hotel))
     }
-    :foretell => breakfast.write_prophecy(edit page, hotel.foretell())
+    :foretell(none) => breakfast.write_prophecy(edit page, hotel.foretell())
+    :foretell(some(thing)) => teacup.write(edit page, fates.foretell(hotel, thing))
     :night => {
       outcome = hotel.pass_night()
       night_log.write(edit page, outcome.night)

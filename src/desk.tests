@@ -49,6 +49,9 @@ test "a line that's refused gets a reason, and changes nothing" {
     ("assign hoist noon", "\"noon\" isn't a floor or a shift."),
     ("splash fern", "It already is."),
     ("lock tuba", "The tuba isn't in the hotel."),
+    ("foretell tuba", "The tuba isn't in the hotel."),
+    ("foretell dog", "You can't see any \"dog\"."),
+    ("foretell cat fern", "Write it like this: foretell [THING]"),
     ("ring the alarm", "Write it like this: ring"),
     ("night shift", "Write it like this: night"),
     ("floors", "Nobody here knows how to \"floors\"."),
@@ -80,6 +83,7 @@ type Move =
   | splash(Thing)
   | lock(Thing)
   | trace(Thing)
+  | foretell(Thing)
   | ask(Verb)
   | noise(Text)
   | night
@@ -94,6 +98,7 @@ fn Move.line(self, hotel: Hotel) -> Text {
     :splash(thing) => "splash {thing.name}"
     :lock(thing) => "lock {thing.name}"
     :trace(thing) => "trace {thing.name}"
+    :foretell(thing) => "foretell {thing.name}"
     :ask(verb) => verb.name
     :noise(text) => text
     :night => "night"
@@ -148,7 +153,7 @@ fn Move.make(self, edit hotel: Hotel) {
     :splash(thing) => _ = hotel.give_order(thing, :splash)
     :lock(thing) => _ = hotel.give_order(thing, :lock)
     :night | :ask(:night) => _ = hotel.pass_night()
-    :ask(_) | :trace(_) => {}
+    :ask(_) | :trace(_) | :foretell(_) => {}
     :noise(text) => _ = answer(edit hotel, text)  // It may happen to spell a command.
   }
 }

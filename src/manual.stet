@@ -69,7 +69,7 @@ pub fn rules(edit page: Page) {
   bullet(edit page, "Mrs Plumb takes {orders.each_day} orders a day: carry, splash or lock.")
   bullet(
     edit page,
-    "She foretells tonight's bills for free. It all comes true if you go straight to bed.",
+    "She foretells for free: tonight's bills, or where a thing would end up and why no porter would take it further. It all comes true if you go straight to bed.",
   )
   bullet(
     edit page,

@@ -8,9 +8,7 @@ import ./prose
 pub fn write(edit page: Page, night: Night) {
   page.heading("Night log, night {night.day}")
   if night.chores.is_empty() { page.say("Nothing stirs.") }
-  for thing, chain in night.chores.group_by(entry => entry.thing) {
-    start = chain[0].before
-    page.say("The {thing.label}, {start.condition.name} {start.place.location()}:")
+  for _, chain in night.chores.group_by(entry => entry.thing) {
     write_chain(edit page, night, chain)
     page.gap()
   }
@@ -18,7 +16,11 @@ pub fn write(edit page: Page, night: Night) {
   write_roll_call(edit page, night)
 }
 
-fn write_chain(edit page: Page, night: Night, chain: [Entry]) {
+// Writes the paragraph for one thing, given its chores, of which there's at least one.
+pub fn write_chain(edit page: Page, night: Night, chain: [Entry]) {
+  start = chain[0].before
+  page.say("The {chain[0].thing.label}, {start.condition.name} {start.place.location()}:")
+
   var at = 0
   while at < chain.size {
     circle = circle_at_start(chain[at..])
