@@ -11,6 +11,7 @@ pub type Command =
   | assign(name: Text, area: Area?, shift: Shift?)
   | guests
   | accept(Guest, Floor)
+  | move(Guest, Floor)
   | order(Thing, Order)
   | foretell(Thing?)
   | night
@@ -35,6 +36,7 @@ pub table Verb | operands: Str         | summary: Str {
   assign       | "PORTER FLOORS SHIFT" | "set a porter's floors, shift or both"
   guests       | ""                    | "list today's guests and their needs"
   accept       | "GUEST FLOOR"         | "give a guest a room for tonight"
+  move         | "GUEST FLOOR"         | "give a guest another room"
   carry        | "THING FLOOR"         | "order: take a thing to any floor"
   splash       | "THING"               | "order: make a thing wet"
   lock         | "THING"               | "order: keep a thing from the porters tonight"
@@ -79,6 +81,7 @@ pub fn parse(line: Str) -> Command? {
     (:assign, [name, _, ..]) => parse_assignment(name, operands[1..])
     (:guests, []) => :guests
     (:accept, [name, floor]) => :accept(read_guest(name), read_floor(floor))
+    (:move, [name, floor]) => :move(read_guest(name), read_floor(floor))
     (:carry, [thing, floor]) => :order(read_thing(thing), :carry_to(read_floor(floor)))
     (:splash, [thing]) => :order(read_thing(thing), :splash)
     (:lock, [thing]) => :order(read_thing(thing), :lock)

@@ -22,6 +22,7 @@ expect parse("assign hoist 1-9") fails :not_a_posting("1-9")
 test "a guest can be called by their full title" {
   guest = each(Guest.all)
   expect parse("accept {guest.title} on the third floor") == :accept(guest, :third)
+  expect parse("move {guest.title} to the third floor") == :move(guest, :third)
 }
 
 expect parse("accept vole") fails :usage(:accept)
@@ -57,7 +58,7 @@ fn vocabulary() -> List<Text> {
 fn objects_of(command: Command) -> Text {
   match command {
     :ring => "desk bell"
-    :accept(guest, floor) => "{guest.title.lower_ascii()} {floor.name}"
+    :accept(guest, floor) | :move(guest, floor) => "{guest.title.lower_ascii()} {floor.name}"
     :order(thing, :carry_to(floor)) => "{thing.label} {floor.name}"
     :order(thing, _) | :trace(thing) | :foretell(some(thing)) => "{thing.label}"
     :assign(name, area, shift) =>
@@ -90,6 +91,7 @@ test "a stray word is never dropped to make a line into a command" {
     "quit",
     "assign hoist lobby",
     "accept miss vole first",
+    "move miss vole to the second floor",
     "carry the cat to the attic",
     "splash the alarm clock",
     "lock armour",

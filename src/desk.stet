@@ -71,6 +71,10 @@ fn obey(edit hotel: Hotel, edit page: Page, command: Command) {
     identical(given, old hotel) and command == :accept(guest, floor)
   }
 
+  claim before Hotel.move(given, guest, floor) {
+    identical(given, old hotel) and command == :move(guest, floor)
+  }
+
   claim before Hotel.give_order(given, thing, order) {
     identical(given, old hotel) and command == :order(thing, order)
   }
@@ -87,7 +91,11 @@ fn obey(edit hotel: Hotel, edit page: Page, command: Command) {
   }
 
   claim if fails {
-    Hotel.assign failed or Hotel.accept failed or Hotel.give_order failed or fates.foretell failed
+    Hotel.assign failed
+      or Hotel.accept failed
+      or Hotel.move failed
+      or Hotel.give_order failed
+      or fates.foretell failed
   }
 
   claim if succeeds {
@@ -95,6 +103,7 @@ fn obey(edit hotel: Hotel, edit page: Page, command: Command) {
       :ring => any Hotel.ring(left) returned _ { identical(hotel, left) }
       :assign(_, _, _) => any Hotel.assign(left) returned _ { identical(hotel, left) }
       :accept(_, _) => any Hotel.accept(left) returned _ { identical(hotel, left) }
+      :move(_, _) => any Hotel.move(left) returned _ { identical(hotel, left) }
       :order(_, _) => any Hotel.give_order(left) returned _ { identical(hotel, left) }
       :night => any Hotel.pass_night(left) returned _ { identical(hotel, left) }
       :look | :staff | :guests | :foretell(_) | :trace(_) | :rules | :help | :quit => true
@@ -113,6 +122,10 @@ fn obey(edit hotel: Hotel, edit page: Page, command: Command) {
     :accept(guest, floor) => {
       hotel.accept(guest, floor)
       screens.check_in(edit page, hotel, guest, floor)
+    }
+    :move(guest, floor) => {
+      hotel.move(guest, floor)
+      page.say("{guest.title} moves to {floor.title}.")
     }
     :order(thing, order) => {
       entry = hotel.give_order(thing, order)
@@ -151,6 +164,8 @@ fn refusal_message(refusal: Refusal) -> Text {
   match refusal {
     :no_such_porter(name) => "No porter called \"{name}\" works here. Try: staff"
     :not_at_desk(guest) => "{guest.title} isn't waiting at the desk. Try: guests"
+    :not_staying(guest) => "{guest.title} has no room tonight. Try: guests"
+    :already_there(guest, floor) => "{guest.title} is already {floor.location()}."
     :no_orders_left => "Mrs Plumb has had her orders for today, and has put her feet up."
     :no_room(floor) =>
       "There's no free room {floor.location()}. Floors 1, 2 and 3 have two rooms each."

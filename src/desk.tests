@@ -43,6 +43,9 @@ test "a line that's refused gets a reason, and changes nothing" {
   (line, reason) = each(
     ("accept vole", "Write it like this: accept GUEST FLOOR"),
     ("accept mole 1", "You don't know anyone called \"mole\"."),
+    ("move vole", "Write it like this: move GUEST FLOOR"),
+    ("move mole roof", "You don't know anyone called \"mole\"."),
+    ("move vole roof", "\"roof\" isn't a floor."),
     ("carry cat roof", "\"roof\" isn't a floor."),
     ("accept vole attic", "There's no free room in the attic."),
     ("assign hoist dawn", "No porter called \"hoist\" works here."),
@@ -63,6 +66,19 @@ test "a line that's refused gets a reason, and changes nothing" {
   expect replies(edit hotel, ["look"]) == before
 }
 
+test "a move is answered with the first refusal that applies, if any" {
+  (line, reply) = each(
+    ("move frond 1", "Dr Frond has no room tonight. Try: guests\n"),
+    ("move vole 1", "Miss Vole is already on the first floor.\n"),
+    ("move pekoe 1", "There's no free room on the first floor. "),
+    ("move vole lobby", "There's no free room in the lobby. "),
+    ("move vole 2", "Miss Vole moves to the second floor.\n"),
+  )
+  var hotel = Hotel.new(7)
+  _ = replies(edit hotel, ["accept vole 1", "accept bluster 1", "accept pekoe 2"])
+  expect replies(edit hotel, [line]).starts_with(reply)
+}
+
 test "every porter answers to their own name, and nobody else does" (seed: Int) {
   var hotel = Hotel.new(seed)
   for _ in 0..30 { _ = hotel.ring() }
@@ -79,6 +95,7 @@ type Move =
   | ring
   | assign(porter: u8, Floor, Floor, Shift)
   | accept(caller: u8, Floor)
+  | move(booking: u8, Floor)
   | carry(Thing, Floor)
   | splash(Thing)
   | lock(Thing)
@@ -94,6 +111,8 @@ fn Move.line(self, hotel: Hotel) -> Text {
     :assign(porter, low, high, shift) => "assign {hotel.porters.get(porter % 14)?.name else "nobody"} {low.name}-{high.name} {shift.name}"
     :accept(caller, floor) =>
       "accept {hotel.waiting().get(caller % 4)?.name else "vole"} {floor.name}"
+    :move(booking, floor) =>
+      "move {hotel.stays.get(booking % 4)?.guest.name else "vole"} {floor.name}"
     :carry(thing, floor) => "carry {thing.name} {floor.name}"
     :splash(thing) => "splash {thing.name}"
     :lock(thing) => "lock {thing.name}"
@@ -149,6 +168,7 @@ fn Move.make(self, edit hotel: Hotel) {
       _ = hotel.assign(name, Area.between(low, high), shift)
     }
     :accept(caller, floor) => hotel.accept(hotel.waiting().get(caller % 4) else :vole, floor)
+    :move(booking, floor) => hotel.move(hotel.stays.get(booking % 4)?.guest else :vole, floor)
     :carry(thing, floor) => _ = hotel.give_order(thing, :carry_to(floor))
     :splash(thing) => _ = hotel.give_order(thing, :splash)
     :lock(thing) => _ = hotel.give_order(thing, :lock)

@@ -14,7 +14,13 @@ import ./things { State, Thing }
 
 const opening_till = 30
 
-pub type Refusal = no_such_porter(Text) | not_at_desk(Guest) | no_room(Floor) | no_orders_left
+pub type Refusal =
+  | no_such_porter(Text)
+  | not_at_desk(Guest)
+  | not_staying(Guest)
+  | already_there(Guest, Floor)
+  | no_room(Floor)
+  | no_orders_left
 
 pub type Hotel {
   pub readonly day: Day = 1,
@@ -162,6 +168,15 @@ pub fn Hotel.accept(edit self, guest: Guest, floor: Floor) {
       condition: thing.first_condition,
     })
   }
+}
+
+// Gives one of tonight's guests another room. Their belonging stays where it is.
+pub fn Hotel.move(edit self, guest: Guest, floor: Floor) {
+  at = @stays.find_where(stay => stay.guest == guest) else fail Refusal.not_staying(guest)
+  if @stays[at].floor == floor { fail Refusal.already_there(guest, floor) }
+  if not @has_room(floor) { fail Refusal.no_room(floor) }
+
+  @stays[at].floor = floor
 }
 
 // Has the housekeeper do something to a thing, and returns the journal's entry for it.

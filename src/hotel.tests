@@ -46,6 +46,24 @@ test "each guest floor has two rooms, and the others have none" {
   expect hotel.accept(:frond, each(:cellar, :lobby, :first, :attic)) fails :no_room(_)
 }
 
+test "a move frees the old room, and leaves the guest's place in the list and their belonging" {
+  var hotel = Hotel.new(1)
+  hotel.accept(:vole, :first)
+  hotel.accept(:bluster, :first)
+  _ = hotel.give_order(:carpetbag, :carry_to(:first))
+  hotel.move(:vole, :third)
+
+  expect hotel.stays
+    == [Stay { guest: :vole, floor: :third }, Stay { guest: :bluster, floor: :first }]
+  expect hotel.has_room(:first) and hotel.orders_left == 2
+  expect hotel.inventory.state(:carpetbag).place == :on(:first)
+
+  // The bag is no longer attended, so Hoist takes it to the new room, and it goes home from there.
+  _ = hotel.ring()
+  expect hotel.pass_night().bills[0].total == 10
+  expect hotel.inventory.state(:carpetbag).place == :away
+}
+
 test "guests leave with what's in the lobby or on their floor, and the rest stays until they return" {
   var hotel = Hotel.new(1)
   _ = hotel.assign(hotel.ring().name, Area.between(:lobby, :lobby), none)
