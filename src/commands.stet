@@ -13,6 +13,7 @@ pub type Command =
   | accept(Guest, Floor)
   | move(Guest, Floor)
   | order(Thing, Order)
+  | undo
   | foretell(Thing?)
   | night
   | trace(Thing)
@@ -40,6 +41,7 @@ pub table Verb | operands: Str         | summary: Str {
   carry        | "THING FLOOR"         | "order: take a thing to any floor"
   splash       | "THING"               | "order: make a thing wet"
   lock         | "THING"               | "order: keep a thing from the porters tonight"
+  undo         | ""                    | "take back an assignment, booking, move or order"
   foretell     | "[THING]"             | "learn tonight's bills, or one thing's fate"
   night        | ""                    | "go to bed, and let the porters work"
   trace        | "THING"               | "follow a thing, porter by porter"
@@ -85,6 +87,7 @@ pub fn parse(line: Str) -> Command? {
     (:carry, [thing, floor]) => :order(read_thing(thing), :carry_to(read_floor(floor)))
     (:splash, [thing]) => :order(read_thing(thing), :splash)
     (:lock, [thing]) => :order(read_thing(thing), :lock)
+    (:undo, []) => :undo
     (:foretell, []) => :foretell(none)
     (:foretell, [thing]) => :foretell(read_thing(thing))
     (:night, []) => :night

@@ -63,7 +63,7 @@ fn objects_of(command: Command) -> Text {
     :order(thing, _) | :trace(thing) | :foretell(some(thing)) => "{thing.label}"
     :assign(name, area, shift) =>
       "{name} {area?.low.name else ""} {area?.high.name else ""} {shift?.name else ""}"
-    :look | :staff | :guests | :foretell(none) | :night | :rules | :help | :quit => ""
+    :look | :staff | :guests | :undo | :foretell(none) | :night | :rules | :help | :quit => ""
   }
 }
 
@@ -86,6 +86,7 @@ test "a stray word is never dropped to make a line into a command" {
     "ring",
     "ring the bell",
     "night",
+    "undo",
     "foretell",
     "foretell the stuffed moose",
     "quit",

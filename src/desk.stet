@@ -3,7 +3,7 @@ import printf
 import ./breakfast
 import ./commands { Command, Misread }
 import ./fates
-import ./hotel { Hotel, Refusal }
+import ./hotel { Decision, Hotel, Refusal }
 import ./manual
 import ./night_log
 import ./orders { Objection }
@@ -79,6 +79,7 @@ fn obey(edit hotel: Hotel, edit page: Page, command: Command) {
     identical(given, old hotel) and command == :order(thing, order)
   }
 
+  claim before Hotel.undo(given) { identical(given, old hotel) }
   claim before Hotel.foretell(given) { identical(given, old hotel) }
   claim before fates.foretell(given, thing) {
     identical(given, old hotel) and command == :foretell(thing)
@@ -95,6 +96,7 @@ fn obey(edit hotel: Hotel, edit page: Page, command: Command) {
       or Hotel.accept failed
       or Hotel.move failed
       or Hotel.give_order failed
+      or Hotel.undo failed
       or fates.foretell failed
   }
 
@@ -105,6 +107,7 @@ fn obey(edit hotel: Hotel, edit page: Page, command: Command) {
       :accept(_, _) => any Hotel.accept(left) returned _ { identical(hotel, left) }
       :move(_, _) => any Hotel.move(left) returned _ { identical(hotel, left) }
       :order(_, _) => any Hotel.give_order(left) returned _ { identical(hotel, left) }
+      :undo => any Hotel.undo(left) returned _ { identical(hotel, left) }
       :night => any Hotel.pass_night(left) returned _ { identical(hotel, left) }
       :look | :staff | :guests | :foretell(_) | :trace(_) | :rules | :help | :quit => true
     }
@@ -132,6 +135,10 @@ fn obey(edit hotel: Hotel, edit page: Page, command: Command) {
       page.say(tracing.order_text(entry, "the {thing.label}"))
       page.say(screens.orders_left(hotel))
     }
+    :undo => {
+      page.say("Taken back: {decision_text(hotel.undo())}.")
+      page.say(screens.orders_left(hotel))
+    }
     :foretell(none) => breakfast.write_prophecy(edit page, hotel.foretell())
     :foretell(some(thing)) => teacup.write(edit page, fates.foretell(hotel, thing))
     :night => {
@@ -145,6 +152,15 @@ fn obey(edit hotel: Hotel, edit page: Page, command: Command) {
     :rules => manual.rules(edit page)
     :help => manual.help(edit page)
     :quit => page.say("You slip out by the kitchen. Behind you, the work goes on.")
+  }
+}
+
+fn decision_text(decision: Decision) -> Text {
+  match decision {
+    :assignment(_, porter) => "{porter.name}'s assignment"
+    :booking(guest) => "{guest.title}'s booking"
+    :move(guest) => "{guest.title}'s move"
+    :order(thing) => "the order for the {thing.label}"
   }
 }
 
@@ -167,6 +183,7 @@ fn refusal_message(refusal: Refusal) -> Text {
     :not_staying(guest) => "{guest.title} has no room tonight. Try: guests"
     :already_there(guest, floor) => "{guest.title} is already {floor.location()}."
     :no_orders_left => "Mrs Plumb has had her orders for today, and has put her feet up."
+    :nothing_to_undo => "There's nothing to take back today."
     :no_room(floor) =>
       "There's no free room {floor.location()}. Floors 1, 2 and 3 have two rooms each."
   }

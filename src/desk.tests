@@ -1,4 +1,6 @@
+import random
 import ./commands { Verb }
+import ./drawing { draw }
 import ./house { Area, Floor, Shift }
 import ./things { Thing }
 
@@ -25,7 +27,7 @@ test "help lists every command, and the rules give the limits" {
   var hotel = Hotel.new(1)
   verb = each(Verb.all)
   expect replies(edit hotel, ["help"]).contains("\n  {verb.usage()} ")
-  expect replies(edit hotel, ["rules"]).contains("3 orders a day")
+  expect replies(edit hotel, ["rules"]).contains("3 orders a day: carry, splash or lock.")
 }
 
 test "foretelling needs no order, and ends with the takings even if there are no guests" {
@@ -55,6 +57,8 @@ test "a line that's refused gets a reason, and changes nothing" {
     ("foretell tuba", "The tuba isn't in the hotel."),
     ("foretell dog", "You can't see any \"dog\"."),
     ("foretell cat fern", "Write it like this: foretell [THING]"),
+    ("undo", "There's nothing to take back today."),
+    ("undo 2", "Write it like this: undo"),
     ("ring the alarm", "Write it like this: ring"),
     ("night shift", "Write it like this: night"),
     ("floors", "Nobody here knows how to \"floors\"."),
@@ -99,6 +103,7 @@ type Move =
   | carry(Thing, Floor)
   | splash(Thing)
   | lock(Thing)
+  | undo
   | trace(Thing)
   | foretell(Thing)
   | ask(Verb)
@@ -116,6 +121,7 @@ fn Move.line(self, hotel: Hotel) -> Text {
     :carry(thing, floor) => "carry {thing.name} {floor.name}"
     :splash(thing) => "splash {thing.name}"
     :lock(thing) => "lock {thing.name}"
+    :undo => "undo"
     :trace(thing) => "trace {thing.name}"
     :foretell(thing) => "foretell {thing.name}"
     :ask(verb) => verb.name
@@ -164,7 +170,7 @@ fn Move.make(self, edit hotel: Hotel) {
   match self {
     :ring | :ask(:ring) => _ = hotel.ring()
     :assign(porter, low, high, shift) => {
-      name = hotel.porters.get(porter % 14)?.name else return
+      name = hotel.porters.get(porter % 14)?.name else "nobody"
       _ = hotel.assign(name, Area.between(low, high), shift)
     }
     :accept(caller, floor) => hotel.accept(hotel.waiting().get(caller % 4) else :vole, floor)
@@ -172,6 +178,7 @@ fn Move.make(self, edit hotel: Hotel) {
     :carry(thing, floor) => _ = hotel.give_order(thing, :carry_to(floor))
     :splash(thing) => _ = hotel.give_order(thing, :splash)
     :lock(thing) => _ = hotel.give_order(thing, :lock)
+    :undo | :ask(:undo) => _ = hotel.undo()
     :night | :ask(:night) => _ = hotel.pass_night()
     :ask(_) | :trace(_) | :foretell(_) => {}
     :noise(text) => _ = answer(edit hotel, text)  // It may happen to spell a command.
@@ -190,5 +197,67 @@ test "a typed line does to the hotel just what it says" (
     _ = answer(edit hotel, move.line(hotel))
     move.make(edit expected) catch _ {}  // A move that's refused has to be refused at the desk too.
     expect hotel == expected
+  }
+}
+
+// Generated moves are mostly refused, so this draws ones that often stand.
+fn likely_move(edit rng: random.Rng, hotel: Hotel) -> Move {
+  thing = draw(edit rng, Thing.all.filter(each => hotel.inventory.state(each).place is not :away))
+  floor = draw(edit rng, Floor.all)
+  room = draw(edit rng, [Floor.first, :second, :third])
+  who = u8(rng.below(4))
+  match rng.below(16) {
+    0 => :ring
+    1..=2 => :assign(who, floor, room, draw(edit rng, Shift.all))
+    3..=5 => :accept(0, room)
+    6..=7 => :move(who, room)
+    8 => :carry(thing, floor)
+    9 => :splash(thing)
+    10 => :lock(thing)
+    11 => draw(edit rng, [Move.foretell(thing), :ask(:foretell), :trace(thing)])
+    else => :undo
+  }
+}
+
+// Returns what `undo` would call a line that was obeyed, or none if it would pass over it.
+fn name_for_undo(line: Str) -> Text? {
+  match try (commands.parse(line) catch _ { none }) {
+    :assign(name, _, _) => "{name[..1].upper_ascii()}{name[1..]}'s assignment"
+    :accept(guest, _) => "{guest.title}'s booking"
+    :move(guest, _) => "{guest.title}'s move"
+    :order(thing, _) => "the order for the {thing.label}"
+    else => none
+  }
+}
+
+// The model keeps the day's lines. To undo, it strikes one out and plays the rest from the morning.
+test "after an undo, the hotel is as if that line had never been typed" (seed: Int) {
+  var hotel = Hotel.new(seed), rng = random.new(seed)
+  for _ in 0..7 {
+    morning = copy hotel
+    var standing = List<Text>()
+    for _ in 0..30 {
+      move = likely_move(edit rng, hotel)
+      line = move.line(hotel)
+      if move is not :undo {
+        move.make(edit hotel) catch _ { continue }
+        standing.push(line)
+        continue
+      }
+
+      at = standing.find_last_where(each => name_for_undo(each) is not none)
+      name = if at is some(found) { name_for_undo(standing.remove(found)) } else { none }
+      var replayed = copy morning
+      for kept in standing { _ = answer(edit replayed, kept) }
+
+      expect replies(edit hotel, [line]) == match name {
+        some(words) => "Taken back: {words}.\nOrders left: {replayed.orders_left}.\n"
+        none => "There's nothing to take back today.\n"
+      }
+
+      expect hotel == replayed
+    }
+
+    _ = hotel.pass_night()
   }
 }

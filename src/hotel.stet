@@ -21,6 +21,18 @@ pub type Refusal =
   | already_there(Guest, Floor)
   | no_room(Floor)
   | no_orders_left
+  | nothing_to_undo
+
+// Something that the player has done today, and can take back.
+pub type Decision =
+  | assignment(id: Size, before: Porter)
+  | booking(Guest)
+  | move(Guest)
+  | order(Thing)
+
+// A decision, with what it may have changed as it was just before. The staff list isn't here, since
+// porters who come afterward have to stay.
+data Checkpoint { decision: Decision, stays: List<Stay>, orders_left: Int, journal_size: Size }
 
 pub type Hotel {
   pub readonly day: Day = 1,
@@ -30,6 +42,8 @@ pub type Hotel {
   pub readonly inventory: Inventory,
   pub readonly porters: List<Porter> = [],
   pub readonly stays: List<Stay> = [],
+  // One for each of today's decisions that stands, oldest first.
+  checkpoints: List<Checkpoint> = [],
   agency: Agency,
   seed: Int,
 }
@@ -104,6 +118,15 @@ pub fn Hotel.ring(edit self) -> Porter {
   porter
 }
 
+fn Hotel.checkpoint(self, take decision: Decision) -> Checkpoint {
+  Checkpoint {
+    decision,
+    stays: @stays,
+    orders_left: @orders_left,
+    journal_size: @inventory.journal.size,
+  }
+}
+
 // Changes a porter's area, shift or both, and returns the porter.
 pub fn Hotel.assign(edit self, name: Str, area: Area?, shift: Shift?) -> Porter {
   claim succeeds == any porter in old @porters { porter.name.equals_no_case_ascii(name) }
@@ -123,6 +146,7 @@ pub fn Hotel.assign(edit self, name: Str, area: Area?, shift: Shift?) -> Porter 
 
   id = @porters.find_where(porter => porter.name.equals_no_case_ascii(name))
     else fail Refusal.no_such_porter(name)
+  @checkpoints.push(@checkpoint(:assignment(id, @porters[id])))
   edit porter = @porters[id]
   porter.area = area else porter.area
   porter.shift = shift else porter.shift
@@ -160,6 +184,7 @@ pub fn Hotel.accept(edit self, guest: Guest, floor: Floor) {
   if not @waiting().has(guest) { fail Refusal.not_at_desk(guest) }
   if not @has_room(floor) { fail Refusal.no_room(floor) }
 
+  @checkpoints.push(@checkpoint(:booking(guest)))
   @stays.push(Stay { guest, floor })
   thing = guest.belonging
   if @inventory.state(thing).place is :away {
@@ -176,6 +201,7 @@ pub fn Hotel.move(edit self, guest: Guest, floor: Floor) {
   if @stays[at].floor == floor { fail Refusal.already_there(guest, floor) }
   if not @has_room(floor) { fail Refusal.no_room(floor) }
 
+  @checkpoints.push(@checkpoint(:move(guest)))
   @stays[at].floor = floor
 }
 
@@ -196,8 +222,19 @@ pub fn Hotel.give_order(edit self, thing: Thing, order: Order) -> Entry {
 
   if @orders_left == 0 { fail Refusal.no_orders_left }
   after = order.applied_to(thing, @inventory.state(thing))
+  @checkpoints.push(@checkpoint(:order(thing)))
   @orders_left -= 1
   @inventory.record(@day, :order, thing, after)
+}
+
+// Takes back today's latest decision that still stands, and returns it.
+pub fn Hotel.undo(edit self) -> Decision {
+  checkpoint = @checkpoints.pop() else fail Refusal.nothing_to_undo
+  if checkpoint.decision is :assignment(id, before) { @porters[id] = before }
+  @stays = checkpoint.stays
+  @orders_left = checkpoint.orders_left
+  @inventory.rewind(checkpoint.journal_size)
+  checkpoint.decision
 }
 
 // Returns how tonight would go if nothing else changed.
@@ -283,6 +320,7 @@ pub fn Hotel.pass_night(edit self) -> Outcome {
 
   @day += 1
   @orders_left = orders.each_day
+  @checkpoints = []
   morning.unlock_cabinets(edit @inventory, @day)
   morning.see_off(edit @inventory, @stays, @day)
   @stays = []

@@ -63,7 +63,7 @@ pub fn Inventory.freshness(self, thing: Thing) -> Int {
   if @latest.get(thing) is some(at) { at + 1 } else { 0 }
 }
 
-// This is the only way to change a thing. Returns the new entry.
+// This is the only way to put a thing in a new state. Returns the new entry.
 pub fn Inventory.record(edit self, day: Int, cause: Cause, thing: Thing, after: State) -> Entry {
   claim result == Entry { day, cause, thing, before: (old self).state(thing), after }
   claim @journal == old @journal + [result]
@@ -72,6 +72,19 @@ pub fn Inventory.record(edit self, day: Int, cause: Cause, thing: Thing, after: 
   @latest[thing] = @journal.size
   @journal.push(entry)
   entry
+}
+
+// Forgets all but the journal's first entries, so that things lie and draw porters as they did
+// then.
+pub fn Inventory.rewind(edit self, size: Size) {
+  while @journal.size > size {
+    thing = @journal.remove(@journal.size - 1).thing
+    if @journal.find_last_where(entry => entry.thing == thing) is some(at) {
+      @latest[thing] = at
+    } else {
+      @latest.swap_remove(thing)
+    }
+  }
 }
 
 pub fn Inventory.things_on(self, floor: Floor) -> List<Thing> {

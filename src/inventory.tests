@@ -25,3 +25,16 @@ test "after any moves, each thing is on just the floor where it was last put" (
     expect floors == if place is :on(floor) | :locked(floor) { [floor] } else { [] }
   }
 }
+
+test "rewinding leaves things as they were, and as fresh" (
+  kept: List<(Thing, State)>,
+  dropped: List<(Thing, State)>,
+) {
+  var inventory = Inventory.new()
+  for (thing, state) in kept { _ = inventory.record(1, :arrival, thing, state) }
+  before = copy inventory
+  for (thing, state) in dropped { _ = inventory.record(1, :order, thing, state) }
+  inventory.rewind(kept.size)
+
+  expect inventory == before
+}

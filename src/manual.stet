@@ -74,6 +74,10 @@ pub fn rules(edit page: Page) {
   )
   bullet(
     edit page,
+    "You can undo today's assignments, bookings, moves and orders, latest first. An order that's taken back is returned. A ring can't be undone.",
+  )
+  bullet(
+    edit page,
     "After breakfast the roof leaks on the attic and the boiler warms the cellar. Elsewhere, whatever is warm or ringing turns dusty.",
   )
   bullet(edit page, "Keep an eye on the desk bell.")
