@@ -15,8 +15,13 @@ grep -q 'Miss Vole is enchanted' out
 {
   yes ring | head -n 1000
   yes night | head -n 365
+  yes 'assign hoist dawn' | head -n 10000
+  printf '%s\n' 'lock cat' foretell 'foretell fern'
+  yes undo | head -n 10002
   echo 'trace cat'
 } > moves
 "$PROGRAM" --seed 7 < moves > out
 grep -q '^DAY 366$' out
 grep -q '^TRACE OF THE CAT$' out
+grep -q '^It would end up ' out
+test "$(grep -c '^Taken back: ' out)" = 10001
