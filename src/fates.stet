@@ -1,10 +1,11 @@
 // What tonight would do to one thing, and why its chain of work would stop where it does.
 import ./chores { Night }
 import ./hotel { Hotel }
-import ./house { Floor, whole_house }
-import ./inventory { Entry }
+import ./house { Floor, Shift, whole_house }
+import ./inventory { Entry, state_after }
 import ./orders { Objection }
 import ./porters { Porter }
+import ./rulebook
 import ./things { State, Thing }
 
 // Why a porter leaves a thing alone, though it would set off their habit.
@@ -20,16 +21,40 @@ pub data Fate {
 }
 
 pub fn foretell(hotel: Hotel, thing: Thing) -> Fate {
+  claim succeeds == (hotel.inventory.state(thing).place is not :away)
+  claim if succeeds {
+    result.night == hotel.foretell().night
+      and result.chain == result.night.chores.filter(chore => chore.thing == thing)
+      and result.end == state_after(hotel.inventory.journal + result.night.chores, thing)
+  }
+
+  // Nobody is said to run out of actions who would have one left.
+  claim if succeeds {
+    every bystander in result.bystanders {
+      if bystander.excuse is :out_of_actions {
+        rulebook.chores_by(result.night.chores, bystander.id) == 4
+      }
+    }
+  }
+
   start = hotel.inventory.state(thing)
   if start.place is :away { fail Objection.not_here(thing) }
 
   night = hotel.foretell().night
   chain = night.chores.filter(chore => chore.thing == thing)
   end = chain.last()?.after else start
+  proof ends_as_last_handled(hotel.inventory.journal, night.chores, thing)
   Fate { night, chain, end, bystanders: bystanders_of(thing, end, chain.last(), night) }
 }
 
 fn bystanders_of(thing: Thing, end: State, last_chore: Entry?, night: Night) -> List<Bystander> {
+  claim every bystander in result {
+    bystander.id < night.porters.size
+      and (bystander.excuse is :out_of_actions)
+        == (rulebook.has_work(night.porters[bystander.id], thing, end, night.stays)
+          and not is_later(last_chore, night.porters[bystander.id].shift))
+  }
+
   :on(floor) = end.place else return []
   var found = List<Bystander>()
   for id, porter in night.porters {
@@ -50,4 +75,24 @@ fn excuse_for(porter: Porter, floor: Floor, last_chore: Entry?) -> Excuse {
 
   // The thing lay like this when their shift ended, and a habit is unbreakable.
   :out_of_actions
+}
+
+spec fn is_later(chore: Entry?, shift: Shift) -> Bool {
+  chore?.cause is some(:chore(_, when)) and Int(when) > Int(shift)
+}
+
+// A thing stays as its last chore left it, from the end of that shift on.
+proof fn ends_as_last_handled(journal: [Entry], done: [Entry], thing: Thing) {
+  require every entry in done { entry.cause is :chore(_, _) }
+
+  spec last = done.filter(chore => chore.thing == thing).last()
+  spec end = last?.after else state_after(journal, thing)
+
+  claim state_after(journal + done, thing) == end
+  claim every shift: Shift {
+    is_later(last, shift)
+      or state_after(journal + rulebook.done_by_end_of(shift, done), thing) == end
+  }
+
+  if done.size > 0 { ends_as_last_handled(journal, done[..done.size - 1], thing) }
 }

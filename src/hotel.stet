@@ -53,23 +53,34 @@ pub type Hotel {
   // Nobody has two rooms, and so two bills.
   claim every guest: Guest { @stays.count(stay => stay.guest == guest) <= 1 }
 
-  // There are three orders a day, and only a new day brings more.
+  // There are three orders a day, and only a new day or taking one back brings more.
   claim 0 <= @orders_left <= 3
-  claim every method { @orders_left <= old @orders_left or @day > old @day }
+  claim every method except [undo] { @orders_left <= old @orders_left or @day > old @day }
+
+  // So no more than three of a day's orders ever stand in the traces.
+  claim rulebook.orders_on(@day, @inventory.journal) + @orders_left == 3
+  claim every entry in @inventory.journal { entry.day <= @day }
 
   // No porter ever leaves or changes habit.
   claim every method { all_stayed(old @porters, @porters) }
 
-  // History is never rewritten, and whatever is done, no chore is added that a habit didn't call
-  // for.
+  // No past night or morning changes. Only undo takes steps out of the journal, and only those
+  // that the player put there today.
+  claim every method except [undo] { is_extended(old @inventory.journal, @inventory.journal) }
   claim every method {
     is_extended(old @inventory.journal, @inventory.journal)
-      and has_only_proper_chores(
-        @inventory.journal,
-        (old @inventory.journal).size,
-        old @porters,
-        old @stays,
-      )
+      or (is_extended(@inventory.journal, old @inventory.journal)
+        and rulebook.is_in_pencil(old @inventory.journal, @inventory.journal.size, old @day))
+  }
+
+  // Whatever is done, no chore is added that a habit didn't call for.
+  claim every method {
+    has_only_proper_chores(
+      @inventory.journal,
+      (old @inventory.journal).size,
+      old @porters,
+      old @stays,
+    )
   }
 
   // A trace words a chore by its porter's habit, so that has to fit however old the chore is.
@@ -81,8 +92,35 @@ pub type Hotel {
 
   // Porters do nothing by day.
   claim every method {
-    @day > old @day or adds_no_chores(old @inventory.journal, @inventory.journal)
+    @day > old @day
+      or adds_no_chores(old @inventory.journal, @inventory.journal)
+      or is_extended(@inventory.journal, old @inventory.journal)
   }
+
+  // Going back to a checkpoint keeps all of these rules.
+  claim every checkpoint in @checkpoints { fits_the_rooms(checkpoint.stays) }
+  claim every checkpoint in @checkpoints { fits_the_staff(checkpoint.decision, @porters) }
+  claim every checkpoint in @checkpoints { fits_the_journal(checkpoint, @inventory.journal, @day) }
+  claim every at, later in @checkpoints {
+    every earlier in 0..at { @checkpoints[earlier].journal_size <= later.journal_size }
+  }
+
+spec fn fits_the_rooms(stays: [Stay]) -> Bool {
+  (every floor: Floor { stays.count(stay => stay.floor == floor) <= floor.rooms })
+    and every guest: Guest { stays.count(stay => stay.guest == guest) <= 1 }
+}
+
+spec fn fits_the_staff(decision: Decision, porters: [Porter]) -> Bool {
+  :assignment(id, before) = decision else return true
+  id < porters.size and porters[id].name == before.name and porters[id].habit == before.habit
+}
+
+spec fn fits_the_journal(checkpoint: Checkpoint, journal: [Entry], day: Int) -> Bool {
+  checkpoint.journal_size <= journal.size
+    and rulebook.is_in_pencil(journal, checkpoint.journal_size, day)
+    and rulebook.orders_on(day, journal[..checkpoint.journal_size]) + checkpoint.orders_left == 3
+    and checkpoint.orders_left >= 0
+}
 
 spec fn has_only_proper_chores(
   journal: [Entry],
@@ -103,7 +141,7 @@ spec fn all_stayed(before: [Porter], after: [Porter]) -> Bool {
 
 pub fn Hotel.new(seed: Int) -> Hotel {
   claim result.orders_left == 3 and result.porters.is_empty()
-  claim result.day == 1 and result.week_profit == 0
+  claim result.day == 1 and result.week_profit == 0 and result.checkpoints.is_empty()
 
   var rng = random.new(seed)
   Hotel { inventory: Inventory.new(), agency: Agency.new(edit rng), seed }
@@ -111,6 +149,7 @@ pub fn Hotel.new(seed: Int) -> Hotel {
 
 pub fn Hotel.ring(edit self) -> Porter {
   claim @porters == old @porters + [result]
+  claim result == @agency.porter((old @porters).size)
   claim identical(self, Hotel { ..old self, porters: @porters })
 
   porter = @agency.porter(@porters.size)
@@ -139,10 +178,11 @@ pub fn Hotel.assign(edit self, name: Str, area: Area?, shift: Shift?) -> Porter 
         and result
           == Porter { ..before, area: area else before.area, shift: shift else before.shift }
         and @porters == (old @porters).with_item_at(id, result)
+        and @checkpoints == old @checkpoints + [(old self).checkpoint(:assignment(id, before))]
     }
   }
 
-  claim identical(self, Hotel { ..old self, porters: @porters })
+  claim identical(self, Hotel { ..old self, porters: @porters, checkpoints: @checkpoints })
 
   id = @porters.find_where(porter => porter.name.equals_no_case_ascii(name))
     else fail Refusal.no_such_porter(name)
@@ -177,9 +217,15 @@ pub fn Hotel.accept(edit self, guest: Guest, floor: Floor) {
       and @inventory.journal
         == old @inventory.journal
           + rulebook.brought_in(guest.belonging, old @inventory.journal, @day)
+      and @checkpoints == old @checkpoints + [(old self).checkpoint(:booking(guest))]
   }
 
-  claim identical(self, Hotel { ..old self, stays: @stays, inventory: @inventory })
+  claim identical(self, Hotel {
+    ..old self,
+    stays: @stays,
+    inventory: @inventory,
+    checkpoints: @checkpoints,
+  })
 
   if not @waiting().has(guest) { fail Refusal.not_at_desk(guest) }
   if not @has_room(floor) { fail Refusal.no_room(floor) }
@@ -197,6 +243,20 @@ pub fn Hotel.accept(edit self, guest: Guest, floor: Floor) {
 
 // Gives one of tonight's guests another room. Their belonging stays where it is.
 pub fn Hotel.move(edit self, guest: Guest, floor: Floor) {
+  claim succeeds
+    == ((old @stays).any(stay => stay.guest == guest and stay.floor != floor)
+      and floor is :first | :second | :third
+      and (old @stays).count(stay => stay.floor == floor) < 2)
+  claim if fails { identical(self, old self) }
+
+  claim if succeeds {
+    @stays
+        == (old @stays).map(stay => if stay.guest == guest { Stay { guest, floor } } else { stay })
+      and @checkpoints == old @checkpoints + [(old self).checkpoint(:move(guest))]
+  }
+
+  claim identical(self, Hotel { ..old self, stays: @stays, checkpoints: @checkpoints })
+
   at = @stays.find_where(stay => stay.guest == guest) else fail Refusal.not_staying(guest)
   if @stays[at].floor == floor { fail Refusal.already_there(guest, floor) }
   if not @has_room(floor) { fail Refusal.no_room(floor) }
@@ -216,9 +276,15 @@ pub fn Hotel.give_order(edit self, thing: Thing, order: Order) -> Entry {
   claim if succeeds {
     result == Entry { day: @day, cause: :order, thing, before, after: wanted }
       and @inventory.journal == old @inventory.journal + [result]
+      and @checkpoints == old @checkpoints + [(old self).checkpoint(:order(thing))]
   }
 
-  claim identical(self, Hotel { ..old self, orders_left: @orders_left, inventory: @inventory })
+  claim identical(self, Hotel {
+    ..old self,
+    orders_left: @orders_left,
+    inventory: @inventory,
+    checkpoints: @checkpoints,
+  })
 
   if @orders_left == 0 { fail Refusal.no_orders_left }
   after = order.applied_to(thing, @inventory.state(thing))
@@ -229,6 +295,32 @@ pub fn Hotel.give_order(edit self, thing: Thing, order: Order) -> Entry {
 
 // Takes back today's latest decision that still stands, and returns it.
 pub fn Hotel.undo(edit self) -> Decision {
+  claim succeeds == not (old @checkpoints).is_empty()
+  claim if fails { identical(self, old self) }
+
+  claim if succeeds and (old @checkpoints).last() is some(last) {
+    @checkpoints + [last] == old @checkpoints
+      and result == last.decision
+      and @stays == last.stays
+      and @orders_left == last.orders_left
+      and @inventory.journal == (old @inventory.journal)[..last.journal_size]
+      and @porters
+        == if result is :assignment(id, before) {
+          (old @porters).with_item_at(id, before)
+        } else {
+          old @porters
+        }
+  }
+
+  claim identical(self, Hotel {
+    ..old self,
+    porters: @porters,
+    stays: @stays,
+    orders_left: @orders_left,
+    inventory: @inventory,
+    checkpoints: @checkpoints,
+  })
+
   checkpoint = @checkpoints.pop() else fail Refusal.nothing_to_undo
   if checkpoint.decision is :assignment(id, before) { @porters[id] = before }
   @stays = checkpoint.stays
@@ -284,7 +376,7 @@ pub fn Hotel.pass_night(edit self) -> Outcome {
     old @stays,
   )
 
-  claim @day == old @day + 1 and @orders_left == 3
+  claim @day == old @day + 1 and @orders_left == 3 and @checkpoints.is_empty()
 
   // Guests judge things as the dawn shift left them, and by this night's chores alone.
   claim every bill in result.bills { bills.is_fair(bill, at_breakfast, result.night.chores) }

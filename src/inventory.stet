@@ -19,6 +19,24 @@ pub spec fn state_after(journal: [Entry], thing: Thing) -> State {
   if last.thing == thing { last.after } else { state_after(journal[..journal.size - 1], thing) }
 }
 
+// Counts a journal's entries, up to and including a thing's last one.
+spec fn size_at_last_step(journal: [Entry], thing: Thing) -> Int {
+  claim 0 <= result <= journal.size
+  claim every at in result..journal.size { journal[at].thing != thing }
+  claim if result == 0 {
+    state_after(journal, thing) == thing.first_state()
+  } else {
+    journal[result - 1].thing == thing and state_after(journal, thing) == journal[result - 1].after
+  }
+
+  last = journal.last() else return 0
+  if last.thing == thing {
+    journal.size
+  } else {
+    size_at_last_step(journal[..journal.size - 1], thing)
+  }
+}
+
 pub spec fn is_extended(before: [Entry], after: [Entry]) -> Bool {
   before.size <= after.size and every at, entry in before { after[at] == entry }
 }
@@ -39,11 +57,21 @@ pub type Inventory {
     state_in(@journal, @latest, thing) == state_after(@journal, thing)
   }
 
+  // The journal alone decides which thing draws a porter, so a step that's taken back leaves no
+  // mark.
+  claim every thing: Thing {
+    size_at_last_step(@journal, thing) == if @latest.get(thing) is some(at) { at + 1 } else { 0 }
+  }
+
   // Each entry picks a thing up as the entries before it left it.
   claim every at, entry in @journal { entry.before == state_after(@journal[..at], entry.thing) }
 
 fn state_in(journal: [Entry], latest: Map<Thing, Size>, thing: Thing) -> State {
   if latest.get(thing) is some(at) { journal[at].after } else { thing.first_state() }
+}
+
+pub proof fn journal_decides_all(one: Inventory, other: Inventory) {
+  claim if one.journal == other.journal { one == other }
 }
 
 pub fn Inventory.new() -> Inventory {
@@ -77,13 +105,27 @@ pub fn Inventory.record(edit self, day: Int, cause: Cause, thing: Thing, after: 
 // Forgets all but the journal's first entries, so that things lie and draw porters as they did
 // then.
 pub fn Inventory.rewind(edit self, size: Size) {
-  while @journal.size > size {
-    thing = @journal.remove(@journal.size - 1).thing
-    if @journal.find_last_where(entry => entry.thing == thing) is some(at) {
-      @latest[thing] = at
-    } else {
-      @latest.swap_remove(thing)
-    }
+  proved require size <= @journal.size
+  claim @journal == (old @journal)[..size]
+
+  while @journal.size > size { @erase_last() }
+}
+
+fn Inventory.erase_last(edit self) {
+  proved require @journal.size > 0
+  claim @journal == (old @journal)[..(old @journal).size - 1]
+
+  thing = @journal.remove(@journal.size - 1).thing
+  prove every other: Thing {
+    other == thing or state_after(@journal, other) == state_after(old @journal, other)
+  }
+
+  if @journal.find_last_where(entry => entry.thing == thing) is some(at) {
+    prove size_at_last_step(@journal, thing) == at + 1
+    @latest[thing] = at
+  } else {
+    prove size_at_last_step(@journal, thing) == 0
+    @latest.swap_remove(thing)
   }
 }
 

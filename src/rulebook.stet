@@ -159,6 +159,17 @@ pub spec fn as_ordered(order: Order, state: State) -> State {
   }
 }
 
+pub spec fn orders_on(day: Int, journal: [Entry]) -> Int {
+  journal.count(entry => entry.day == day and entry.cause is :order)
+}
+
+// Says whether every step from this position on was the player's own doing, on this day.
+pub spec fn is_in_pencil(journal: [Entry], from: Int, day: Int) -> Bool {
+  every at, entry in journal {
+    at < from or (entry.day == day and entry.cause is :arrival | :order)
+  }
+}
+
 // Returns how a thing starts the next day, given its state at breakfast.
 pub spec fn after_morning(thing: Thing, state: State, stays: [Stay]) -> State {
   after_weather(after_departures(thing, after_unlocking(state), stays))
