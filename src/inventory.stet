@@ -133,7 +133,16 @@ pub fn Inventory.things_on(self, floor: Floor) -> List<Thing> {
   // A thing is listed for the floor that it's on, and so for no other.
   claim every thing: Thing { result.has(thing) == (@state(thing).place.floor() == floor) }
 
-  Thing.all.filter(thing => @state(thing).place.floor() == floor)
+  @those_on(floor, Thing.all)
+}
+
+// This takes any list, since its proof is unreliable when the prover can see all 27 things.
+fn Inventory.those_on(self, floor: Floor, among: [Thing]) -> List<Thing> {
+  claim every thing: Thing {
+    result.has(thing) == (among.has(thing) and @state(thing).place.floor() == floor)
+  }
+
+  among.filter(thing => @state(thing).place.floor() == floor)
 }
 
 // Returns all that has happened to a thing, oldest first.
