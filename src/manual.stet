@@ -55,7 +55,6 @@ pub fn rules(edit page: Page) {
     edit page,
     "Floors 1, 2 and 3 have two rooms each. A guest stays one night, leaves one belonging in the lobby, and eats {bills.breakfast_cost} crowns' worth of breakfast.",
   )
-  bullet(edit page, "Moving a guest to another room is free. Their belonging stays where it is.")
   bullet(
     edit page,
     "After the dawn shift, they pay for each need that's met, and tip {bills.tip} if all are. Carrying counts as a chore on both floors.",
@@ -64,6 +63,7 @@ pub fn rules(edit page: Page) {
     edit page,
     "A belonging goes home from the lobby or its owner's floor. Anywhere else it stays, and distracts the porters.",
   )
+  bullet(edit page, "Moving a guest to another room is free. Their belonging stays where it is.")
 
   page.heading("The house")
   bullet(edit page, "A thing is dusty, wet, shiny, warm, ringing or bagged, one at a time.")
