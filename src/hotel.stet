@@ -325,7 +325,7 @@ pub fn Hotel.undo(edit self) -> Decision {
   if checkpoint.decision is :assignment(id, before) { @porters[id] = before }
   @stays = checkpoint.stays
   @orders_left = checkpoint.orders_left
-  @inventory.rewind(checkpoint.journal_size)
+  @inventory.rewrite(checkpoint.journal_size, [])
   checkpoint.decision
 }
 

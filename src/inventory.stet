@@ -46,6 +46,11 @@ pub spec fn adds_no_chores(before: [Entry], after: [Entry]) -> Bool {
     and every at in before.size..after.size { after[at].cause is not :chore(_, _) }
 }
 
+// Says whether each entry picks a thing up as the entries before it left it.
+pub spec fn has_no_gaps(journal: [Entry]) -> Bool {
+  every at, entry in journal { entry.before == state_after(journal[..at], entry.thing) }
+}
+
 pub type Inventory {
   pub readonly journal: List<Entry> = [],
   latest: Map<Thing, Size> = Map(),  // The position of each thing's last entry.
@@ -63,8 +68,7 @@ pub type Inventory {
     size_at_last_step(@journal, thing) == if @latest.get(thing) is some(at) { at + 1 } else { 0 }
   }
 
-  // Each entry picks a thing up as the entries before it left it.
-  claim every at, entry in @journal { entry.before == state_after(@journal[..at], entry.thing) }
+  claim has_no_gaps(@journal)
 
 fn state_in(journal: [Entry], latest: Map<Thing, Size>, thing: Thing) -> State {
   if latest.get(thing) is some(at) { journal[at].after } else { thing.first_state() }
@@ -102,13 +106,14 @@ pub fn Inventory.record(edit self, day: Int, cause: Cause, thing: Thing, after: 
   entry
 }
 
-// Forgets all but the journal's first entries, so that things lie and draw porters as they did
-// then.
-pub fn Inventory.rewind(edit self, size: Size) {
-  proved require size <= @journal.size
-  claim @journal == (old @journal)[..size]
+// Keeps the journal's first entries, and puts these steps in place of the rest. Things then lie and
+// draw porters as if nothing else had ever happened.
+pub fn Inventory.rewrite(edit self, size: Size, steps: [Entry]) {
+  proved require size <= @journal.size and has_no_gaps(@journal[..size] + steps)
+  claim @journal == (old @journal)[..size] + steps
 
   while @journal.size > size { @erase_last() }
+  for step in steps { _ = @record(step.day, step.cause, step.thing, step.after) }
 }
 
 fn Inventory.erase_last(edit self) {

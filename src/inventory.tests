@@ -34,7 +34,29 @@ test "rewinding leaves things as they were, and as fresh" (
   for (thing, state) in kept { _ = inventory.record(1, :arrival, thing, state) }
   before = copy inventory
   for (thing, state) in dropped { _ = inventory.record(1, :order, thing, state) }
-  inventory.rewind(kept.size)
+  inventory.rewrite(kept.size, [])
 
   expect inventory == before
+}
+
+test "a thing's later steps can be struck out from among the others', and put back" (
+  earlier: List<(Thing, State)>,
+  later: List<(Thing, State)>,
+) {
+  struck = later.first()?.0 else :cat
+  var inventory = Inventory.new()
+  for (thing, state) in earlier { _ = inventory.record(1, :arrival, thing, state) }
+  var without = copy inventory
+  for (thing, state) in later {
+    _ = inventory.record(2, :order, thing, state)
+    if thing != struck { _ = without.record(2, :order, thing, state) }
+  }
+
+  whole = copy inventory
+  steps = whole.journal[earlier.size..]
+  inventory.rewrite(earlier.size, steps.filter(step => step.thing != struck))
+  expect inventory == without
+
+  inventory.rewrite(earlier.size, steps)
+  expect inventory == whole
 }
