@@ -12,6 +12,7 @@ pub type Command =
   | guests
   | accept(Guest, Floor)
   | move(Guest, Floor)
+  | cancel(Guest)
   | order(Thing, Order)
   | undo
   | foretell(Thing?)
@@ -38,6 +39,7 @@ pub table Verb | operands: Str         | summary: Str {
   guests       | ""                    | "list today's guests and their needs"
   accept       | "GUEST FLOOR"         | "give a guest a room for tonight"
   move         | "GUEST FLOOR"         | "give a guest another room"
+  cancel       | "GUEST"               | "send a guest back to the desk"
   carry        | "THING FLOOR"         | "order: take a thing to any floor"
   splash       | "THING"               | "order: make a thing wet"
   lock         | "THING"               | "order: keep a thing from the porters tonight"
@@ -84,6 +86,7 @@ pub fn parse(line: Str) -> Command? {
     (:guests, []) => :guests
     (:accept, [name, floor]) => :accept(read_guest(name), read_floor(floor))
     (:move, [name, floor]) => :move(read_guest(name), read_floor(floor))
+    (:cancel, [name]) => :cancel(read_guest(name))
     (:carry, [thing, floor]) => :order(read_thing(thing), :carry_to(read_floor(floor)))
     (:splash, [thing]) => :order(read_thing(thing), :splash)
     (:lock, [thing]) => :order(read_thing(thing), :lock)

@@ -23,6 +23,7 @@ test "a guest can be called by their full title" {
   guest = each(Guest.all)
   expect parse("accept {guest.title} on the third floor") == :accept(guest, :third)
   expect parse("move {guest.title} to the third floor") == :move(guest, :third)
+  expect parse("cancel {guest.title}") == :cancel(guest)
 }
 
 expect parse("accept vole") fails :usage(:accept)
@@ -59,6 +60,7 @@ fn objects_of(command: Command) -> Text {
   match command {
     :ring => "desk bell"
     :accept(guest, floor) | :move(guest, floor) => "{guest.title.lower_ascii()} {floor.name}"
+    :cancel(guest) => guest.title.lower_ascii()
     :order(thing, :carry_to(floor)) => "{thing.label} {floor.name}"
     :order(thing, _) | :trace(thing) | :foretell(some(thing)) => "{thing.label}"
     :assign(name, area, shift) =>
@@ -93,6 +95,7 @@ test "a stray word is never dropped to make a line into a command" {
     "assign hoist lobby",
     "accept miss vole first",
     "move miss vole to the second floor",
+    "cancel miss vole",
     "carry the cat to the attic",
     "splash the alarm clock",
     "lock armour",

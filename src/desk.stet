@@ -76,6 +76,10 @@ fn obey(edit hotel: Hotel, edit page: Page, command: Command) {
     identical(given, old hotel) and command == :move(guest, floor)
   }
 
+  claim before Hotel.cancel(given, guest) {
+    identical(given, old hotel) and command == :cancel(guest)
+  }
+
   claim before Hotel.give_order(given, thing, order) {
     identical(given, old hotel) and command == :order(thing, order)
   }
@@ -96,6 +100,7 @@ fn obey(edit hotel: Hotel, edit page: Page, command: Command) {
     Hotel.assign failed
       or Hotel.accept failed
       or Hotel.move failed
+      or Hotel.cancel failed
       or Hotel.give_order failed
       or Hotel.undo failed
       or fates.foretell failed
@@ -107,6 +112,7 @@ fn obey(edit hotel: Hotel, edit page: Page, command: Command) {
       :assign(_, _, _) => any Hotel.assign(left) returned _ { identical(hotel, left) }
       :accept(_, _) => any Hotel.accept(left) returned _ { identical(hotel, left) }
       :move(_, _) => any Hotel.move(left) returned _ { identical(hotel, left) }
+      :cancel(_) => any Hotel.cancel(left) returned _ { identical(hotel, left) }
       :order(_, _) => any Hotel.give_order(left) returned _ { identical(hotel, left) }
       :undo => any Hotel.undo(left) returned _ { identical(hotel, left) }
       :night => any Hotel.pass_night(left) returned _ { identical(hotel, left) }
@@ -130,6 +136,10 @@ fn obey(edit hotel: Hotel, edit page: Page, command: Command) {
     :move(guest, floor) => {
       hotel.move(guest, floor)
       page.say("{guest.title} moves to {floor.title}.")
+    }
+    :cancel(guest) => {
+      hotel.cancel(guest)
+      page.say("{guest.title}'s booking is cancelled.")
     }
     :order(thing, order) => {
       entry = hotel.give_order(thing, order)
@@ -161,6 +171,7 @@ fn decision_text(decision: Decision) -> Text {
     :assignment(_, porter) => "{porter.name}'s assignment"
     :booking(guest) => "{guest.title}'s booking"
     :move(guest) => "{guest.title}'s move"
+    :cancellation(guest) => "{guest.title}'s cancellation"
     :order(thing) => "the order for the {thing.label}"
   }
 }

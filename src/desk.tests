@@ -1,6 +1,7 @@
 import random
 import ./commands { Verb }
 import ./drawing { draw }
+import ./guests { Guest }
 import ./house { Area, Floor, Shift }
 import ./things { Thing }
 
@@ -48,6 +49,10 @@ test "a line that's refused gets a reason, and changes nothing" {
     ("move vole", "Write it like this: move GUEST FLOOR"),
     ("move mole roof", "You don't know anyone called \"mole\"."),
     ("move vole roof", "\"roof\" isn't a floor."),
+    ("cancel", "Write it like this: cancel GUEST"),
+    ("cancel vole 1", "Write it like this: cancel GUEST"),
+    ("cancel mole", "You don't know anyone called \"mole\"."),
+    ("cancel vole", "Miss Vole has no room tonight. Try: guests"),
     ("carry cat roof", "\"roof\" isn't a floor."),
     ("accept vole attic", "There's no free room in the attic."),
     ("assign hoist dawn", "No porter called \"hoist\" works here."),
@@ -100,6 +105,7 @@ type Move =
   | assign(porter: u8, Floor, Floor, Shift)
   | accept(caller: u8, Floor)
   | move(booking: u8, Floor)
+  | cancel(booking: u8)
   | carry(Thing, Floor)
   | splash(Thing)
   | lock(Thing)
@@ -118,6 +124,7 @@ fn Move.line(self, hotel: Hotel) -> Text {
       "accept {hotel.waiting().get(caller % 4)?.name else "vole"} {floor.name}"
     :move(booking, floor) =>
       "move {hotel.stays.get(booking % 4)?.guest.name else "vole"} {floor.name}"
+    :cancel(booking) => "cancel {hotel.stays.get(booking % 4)?.guest.name else "vole"}"
     :carry(thing, floor) => "carry {thing.name} {floor.name}"
     :splash(thing) => "splash {thing.name}"
     :lock(thing) => "lock {thing.name}"
@@ -175,6 +182,7 @@ fn Move.make(self, edit hotel: Hotel) {
     }
     :accept(caller, floor) => hotel.accept(hotel.waiting().get(caller % 4) else :vole, floor)
     :move(booking, floor) => hotel.move(hotel.stays.get(booking % 4)?.guest else :vole, floor)
+    :cancel(booking) => hotel.cancel(hotel.stays.get(booking % 4)?.guest else :vole)
     :carry(thing, floor) => _ = hotel.give_order(thing, :carry_to(floor))
     :splash(thing) => _ = hotel.give_order(thing, :splash)
     :lock(thing) => _ = hotel.give_order(thing, :lock)
@@ -206,7 +214,7 @@ fn likely_move(edit rng: random.Rng, hotel: Hotel) -> Move {
   floor = draw(edit rng, Floor.all)
   room = draw(edit rng, [Floor.first, :second, :third])
   who = u8(rng.below(4))
-  match rng.below(16) {
+  match rng.below(18) {
     0 => :ring
     1..=2 => :assign(who, floor, room, draw(edit rng, Shift.all))
     3..=5 => :accept(0, room)
@@ -215,6 +223,7 @@ fn likely_move(edit rng: random.Rng, hotel: Hotel) -> Move {
     9 => :splash(thing)
     10 => :lock(thing)
     11 => draw(edit rng, [Move.foretell(thing), :ask(:foretell), :trace(thing)])
+    12..=13 => :cancel(who)
     else => :undo
   }
 }
@@ -225,6 +234,7 @@ fn name_for_undo(line: Str) -> Text? {
     :assign(name, _, _) => "{name[..1].upper_ascii()}{name[1..]}'s assignment"
     :accept(guest, _) => "{guest.title}'s booking"
     :move(guest, _) => "{guest.title}'s move"
+    :cancel(guest) => "{guest.title}'s cancellation"
     :order(thing, _) => "the order for the {thing.label}"
     else => none
   }
@@ -256,6 +266,41 @@ test "after an undo, the hotel is as if that line had never been typed" (seed: I
       }
 
       expect hotel == replayed
+    }
+
+    _ = hotel.pass_night()
+  }
+}
+
+// Says whether a line is about a guest, or about a belonging that they didn't leave here before.
+fn goes_with(line: Str, guest: Guest, morning: Hotel) -> Bool {
+  is_lost_property = morning.inventory.state(guest.belonging).place is not :away
+  line.words().has(guest.name) or (line.words().has(guest.belonging.name) and not is_lost_property)
+}
+
+// The model is what a player had to do before: go back, and type the day again without the guest.
+test "after a cancellation, the hotel is as if that guest had never been booked" (seed: Int) {
+  var hotel = Hotel.new(seed), rng = random.new(seed)
+  for _ in 0..11 {
+    morning = copy hotel
+    var standing = List<Text>()
+    for _ in 0..20 {
+      move = likely_move(edit rng, hotel)
+      if move is :undo { continue }
+      line = move.line(hotel)
+      move.make(edit hotel) catch _ { continue }
+      some(:cancel(guest)) = commands.parse(line) else {
+        standing.push(line)
+        continue
+      }
+
+      standing.retain(kept => not goes_with(kept, guest, morning))
+      var replayed = copy morning
+      for kept in standing { _ = answer(edit replayed, kept) }
+
+      expect hotel.stays == replayed.stays and hotel.porters == replayed.porters
+      expect hotel.inventory == replayed.inventory
+      expect replies(edit hotel, ["look"]) == replies(edit replayed, ["look"])
     }
 
     _ = hotel.pass_night()

@@ -28,11 +28,18 @@ pub type Decision =
   | assignment(id: Size, before: Porter)
   | booking(Guest)
   | move(Guest)
+  | cancellation(Guest)
   | order(Thing)
 
 // A decision, with what it may have changed as it was just before. The staff list isn't here, since
 // porters who come afterward have to stay.
-data Checkpoint { decision: Decision, stays: List<Stay>, orders_left: Int, journal_size: Size }
+data Checkpoint {
+  decision: Decision,
+  stays: List<Stay>,
+  orders_left: Int,
+  journal_size: Size,             // The decision left this much of the journal alone.
+  later_steps: List<Entry> = [],  // The rest of it, which only a cancellation rewrites.
+}
 
 pub type Hotel {
   pub readonly day: Day = 1,
@@ -265,6 +272,21 @@ pub fn Hotel.move(edit self, guest: Guest, floor: Floor) {
   @stays[at].floor = floor
 }
 
+// Sends one of tonight's guests back to the desk. If their belonging came today, it's as if it
+// never had. A trace can't start with an order, so any orders for it are struck out too, and
+// returned.
+pub fn Hotel.cancel(edit self, guest: Guest) {
+  at = @stays.find_where(stay => stay.guest == guest) else fail Refusal.not_staying(guest)
+  thing = guest.belonging
+  journal_size = @inventory.find_arrival(thing, @day) else @inventory.journal.size
+  later_steps = copy @inventory.journal[journal_size..]
+
+  @checkpoints.push(Checkpoint { ..@checkpoint(:cancellation(guest)), journal_size, later_steps })
+  _ = @stays.remove(at)
+  @orders_left += later_steps.count(step => step.thing == thing and step.cause is :order)
+  @inventory.rewrite(journal_size, later_steps.filter(step => step.thing != thing))
+}
+
 // Has the housekeeper do something to a thing, and returns the journal's entry for it.
 pub fn Hotel.give_order(edit self, thing: Thing, order: Order) -> Entry {
   spec before = (old @inventory).state(thing)
@@ -325,7 +347,7 @@ pub fn Hotel.undo(edit self) -> Decision {
   if checkpoint.decision is :assignment(id, before) { @porters[id] = before }
   @stays = checkpoint.stays
   @orders_left = checkpoint.orders_left
-  @inventory.rewrite(checkpoint.journal_size, [])
+  @inventory.rewrite(checkpoint.journal_size, checkpoint.later_steps)
   checkpoint.decision
 }
 

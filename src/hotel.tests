@@ -64,6 +64,50 @@ test "a move frees the old room, and leaves the guest's place in the list and th
   expect hotel.inventory.state(:carpetbag).place == :away
 }
 
+test "a cancellation returns the orders for a belonging that goes back out, and no others" {
+  var hotel = Hotel.new(1)
+  hotel.accept(:vole, :first)
+  _ = hotel.give_order(:carpetbag, :carry_to(:attic))
+  splashed = hotel.give_order(:cat, :splash)
+  _ = hotel.give_order(:carpetbag, :lock)
+  before = copy hotel
+  hotel.cancel(:vole)
+
+  expect hotel.stays == [] and hotel.orders_left == 2
+  expect hotel.inventory.journal == [splashed]
+  expect hotel.inventory.state(:carpetbag).place == :away
+  expect hotel.undo() == :cancellation(:vole) and hotel == before
+}
+
+test "a cancellation leaves lost property, and today's orders for it, alone" {
+  var hotel = Hotel.new(7)
+  hotel.accept(:vole, :first)
+  _ = hotel.give_order(:carpetbag, :carry_to(:attic))
+  for _ in 0..5 { _ = hotel.pass_night() }
+  hotel.accept(:vole, :first)
+  _ = hotel.give_order(:carpetbag, :carry_to(:lobby))
+  before = copy hotel.inventory
+  hotel.cancel(:vole)
+
+  expect hotel.stays == [] and hotel.orders_left == 2 and hotel.inventory == before
+}
+
+test "a guest who left this morning, and is booked and cancelled, keeps their earlier trace" {
+  var seed = 0
+  while not guests.callers_on(6, seed).has(guests.callers_on(5, seed)[0]) { seed += 1 }
+  var hotel = Hotel.new(seed)
+  for _ in 0..4 { _ = hotel.pass_night() }
+  guest = hotel.waiting()[0]
+  hotel.accept(guest, :first)
+  _ = hotel.pass_night()
+  morning_trace = hotel.inventory.trace_of(guest.belonging)
+  hotel.accept(guest, :first)
+  hotel.cancel(guest)
+
+  expect morning_trace.map(step => (step.day, step.cause is :departure)) == [(5, false), (6, true)]
+  expect hotel.inventory.trace_of(guest.belonging) == morning_trace
+}
+
 test "guests leave with what's in the lobby or on their floor, and the rest stays until they return" {
   var hotel = Hotel.new(1)
   _ = hotel.assign(hotel.ring().name, Area.between(:lobby, :lobby), none)

@@ -95,6 +95,13 @@ pub fn Inventory.freshness(self, thing: Thing) -> Int {
   if @latest.get(thing) is some(at) { at + 1 } else { 0 }
 }
 
+// Returns the position in the journal at which a thing was brought in on that day.
+pub fn Inventory.find_arrival(self, thing: Thing, day: Int) -> Size? {
+  @journal.find_last_where(
+    entry => entry.day == day and entry.cause is :arrival and entry.thing == thing
+  )
+}
+
 // This is the only way to put a thing in a new state. Returns the new entry.
 pub fn Inventory.record(edit self, day: Int, cause: Cause, thing: Thing, after: State) -> Entry {
   claim result == Entry { day, cause, thing, before: (old self).state(thing), after }
