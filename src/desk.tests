@@ -31,6 +31,18 @@ test "help lists every command, and the rules give the limits" {
   expect replies(edit hotel, ["rules"]).contains("3 orders a day: carry, splash or lock.")
 }
 
+test "help and the rules tell of cancelling, and of undoing it" {
+  var hotel = Hotel.new(1)
+  expect replies(edit hotel, ["help"]).contains(
+    "give a guest another room\n  cancel GUEST                send a guest back to the desk\n"
+  )
+
+  words = replies(edit hotel, ["help", "rules"]).words().list().join(" ")
+  expect words.contains("undo take back an assignment, booking, move, cancellation or order")
+  expect words.contains("Cancelling a booking is free")
+  expect words.contains("undo today's assignments, bookings, moves, cancellations and orders")
+}
+
 test "foretelling needs no order, and ends with the takings even if there are no guests" {
   var hotel = Hotel.new(7)
   _ = replies(edit hotel, ["ring", "lock cat", "lock fern", "lock piano"])
@@ -63,7 +75,7 @@ test "a line that's refused gets a reason, and changes nothing" {
     ("foretell dog", "You can't see any \"dog\"."),
     ("foretell cat fern", "Write it like this: foretell [THING]"),
     ("undo", "There's nothing to take back today."),
-    ("undo 2", "Write it like this: undo"),
+    ("undo 2", "Write it like this: undo (take back an assignment, booking, move or order)"),
     ("ring the alarm", "Write it like this: ring"),
     ("night shift", "Write it like this: night"),
     ("floors", "Nobody here knows how to \"floors\"."),

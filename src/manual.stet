@@ -26,10 +26,18 @@ pub fn first_steps(edit page: Page) {
 
 pub fn help(edit page: Page) {
   page.heading("Commands")
-  for verb in Verb.all { page.item("  {verb.usage().pad_end(28)}", verb.summary) }
+  for verb in Verb.all { page.item("  {verb.usage().pad_end(28)}", description(verb)) }
   page.gap()
   page.say("For example: assign hoist lobby-2 dawn, accept vole 1, carry cat attic.")
   page.say(postings)
+}
+
+// A refusal quotes the summary too, so words that only `help` should have go here.
+fn description(verb: Verb) -> Str {
+  match verb {
+    :undo => "take back an assignment, booking, move, cancellation or order"
+    else => verb.summary
+  }
 }
 
 pub const postings: Str = "The floors are cellar, lobby, 1, 2, 3 and attic. A porter can have one, a range such as lobby-2, or all. The shifts are evening, midnight and dawn."
@@ -64,6 +72,10 @@ pub fn rules(edit page: Page) {
     "A belonging goes home from the lobby or its owner's floor. Anywhere else it stays, and distracts the porters.",
   )
   bullet(edit page, "Moving a guest to another room is free. Their belonging stays where it is.")
+  bullet(
+    edit page,
+    "Cancelling a booking is free, and the guest waits at the desk again. A belonging that they brought today goes back out, and any orders spent on it are returned. Lost property stays where it is.",
+  )
 
   page.heading("The house")
   bullet(edit page, "A thing is dusty, wet, shiny, warm, ringing or bagged, one at a time.")
@@ -74,7 +86,7 @@ pub fn rules(edit page: Page) {
   )
   bullet(
     edit page,
-    "You can undo today's assignments, bookings, moves and orders, latest first. An order that's taken back is returned. A ring can't be undone.",
+    "You can undo today's assignments, bookings, moves, cancellations and orders, latest first. An order that's taken back is returned. A ring can't be undone.",
   )
   bullet(
     edit page,
