@@ -57,7 +57,7 @@ fn obey(edit hotel: Hotel, edit page: Page, command: Command) {
   claim hotel.day == old hotel.day + Int(command is :night)
   claim if succeeds and command is not :night {
     hotel.porters.size == (old hotel.porters).size + Int(command is :ring)
-      and (command is :undo
+      and (command is :undo | :cancel(_)
         or hotel.orders_left == old hotel.orders_left - Int(command is :order(_, _)))
       and hotel.till == old hotel.till
   }

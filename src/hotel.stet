@@ -5,7 +5,7 @@ import ./chores { Night }
 import ./guests { Day, Guest, Stay }
 import ./guide
 import ./house { Area, Floor, Shift }
-import ./inventory { Entry, Inventory, adds_no_chores, is_extended, state_after }
+import ./inventory { Entry, Inventory, adds_no_chores, has_no_gaps, is_extended, state_after }
 import ./morning
 import ./orders { Order }
 import ./porters { Agency, Porter }
@@ -60,9 +60,14 @@ pub type Hotel {
   // Nobody has two rooms, and so two bills.
   claim every guest: Guest { @stays.count(stay => stay.guest == guest) <= 1 }
 
-  // There are three orders a day, and only a new day or taking one back brings more.
+  // Only a booking or an undo gives a room to a guest who has none.
+  claim every method except [accept, undo] {
+    every stay in @stays { (old @stays).any(earlier => earlier.guest == stay.guest) }
+  }
+
+  // There are three orders a day, and only a new day or striking one out brings more.
   claim 0 <= @orders_left <= 3
-  claim every method except [undo] { @orders_left <= old @orders_left or @day > old @day }
+  claim every method except [undo, cancel] { @orders_left <= old @orders_left or @day > old @day }
 
   // So no more than three of a day's orders ever stand in the traces.
   claim rulebook.orders_on(@day, @inventory.journal) + @orders_left == 3
@@ -71,14 +76,19 @@ pub type Hotel {
   // No porter ever leaves or changes habit.
   claim every method { all_stayed(old @porters, @porters) }
 
-  // No past night or morning changes. Only undo takes steps out of the journal, and only those
-  // that the player put there today.
-  claim every method except [undo] { is_extended(old @inventory.journal, @inventory.journal) }
-  claim every method {
+  // No past night or morning changes. Only undo and cancel take steps out of the journal, and only
+  // those that the player put there today.
+  claim every method except [undo, cancel] {
     is_extended(old @inventory.journal, @inventory.journal)
-      or (is_extended(@inventory.journal, old @inventory.journal)
-        and rulebook.is_in_pencil(old @inventory.journal, @inventory.journal.size, old @day))
   }
+
+  claim every method {
+    rulebook.keeps_the_past(old @inventory.journal, @inventory.journal, old @day)
+  }
+
+  // Those steps come last, and only an arrival among them takes a thing in or out of the hotel.
+  claim ends_in_pencil(@inventory.journal, @day)
+  claim only_arrivals_enter(@inventory.journal)
 
   // Whatever is done, no chore is added that a habit didn't call for.
   claim every method {
@@ -99,18 +109,27 @@ pub type Hotel {
 
   // Porters do nothing by day.
   claim every method {
-    @day > old @day
-      or adds_no_chores(old @inventory.journal, @inventory.journal)
-      or is_extended(@inventory.journal, old @inventory.journal)
+    @day > old @day or rulebook.keeps_the_past(@inventory.journal, old @inventory.journal, @day)
   }
 
   // Going back to a checkpoint keeps all of these rules.
   claim every checkpoint in @checkpoints { fits_the_rooms(checkpoint.stays) }
   claim every checkpoint in @checkpoints { fits_the_staff(checkpoint.decision, @porters) }
-  claim every checkpoint in @checkpoints { fits_the_journal(checkpoint, @inventory.journal, @day) }
-  claim every at, later in @checkpoints {
-    every earlier in 0..at { @checkpoints[earlier].journal_size <= later.journal_size }
+  claim fit_the_journal(@checkpoints, @inventory.journal, @day)
+
+spec fn ends_in_pencil(journal: [Entry], day: Int) -> Bool {
+  every at, entry in journal {
+    if rulebook.is_pencilled(entry, day) { rulebook.is_in_pencil(journal, at, day) }
   }
+}
+
+spec fn only_arrivals_enter(journal: [Entry]) -> Bool {
+  every entry in journal {
+    if entry.cause is :arrival | :order {
+      entry.after.place is not :away and (entry.before.place is :away) == (entry.cause is :arrival)
+    }
+  }
+}
 
 spec fn fits_the_rooms(stays: [Stay]) -> Bool {
   (every floor: Floor { stays.count(stay => stay.floor == floor) <= floor.rooms })
@@ -122,11 +141,19 @@ spec fn fits_the_staff(decision: Decision, porters: [Porter]) -> Bool {
   id < porters.size and porters[id].name == before.name and porters[id].habit == before.habit
 }
 
-spec fn fits_the_journal(checkpoint: Checkpoint, journal: [Entry], day: Int) -> Bool {
-  checkpoint.journal_size <= journal.size
-    and rulebook.is_in_pencil(journal, checkpoint.journal_size, day)
-    and rulebook.orders_on(day, journal[..checkpoint.journal_size]) + checkpoint.orders_left == 3
-    and checkpoint.orders_left >= 0
+// Each checkpoint has to fit the journal that the ones after it go back to.
+spec fn fit_the_journal(checkpoints: [Checkpoint], journal: [Entry], day: Int) -> Bool {
+  last = checkpoints.last() else return true
+  if last.journal_size > journal.size { return false }
+
+  restored = journal[..last.journal_size] + last.later_steps
+  rulebook.is_in_pencil(journal, last.journal_size, day)
+    and rulebook.is_in_pencil(last.later_steps, 0, day)
+    and only_arrivals_enter(last.later_steps)
+    and has_no_gaps(restored)
+    and rulebook.orders_on(day, restored) + last.orders_left == 3
+    and last.orders_left >= 0
+    and fit_the_journal(checkpoints[..checkpoints.size - 1], restored, day)
 }
 
 spec fn has_only_proper_chores(
@@ -276,6 +303,37 @@ pub fn Hotel.move(edit self, guest: Guest, floor: Floor) {
 // never had. A trace can't start with an order, so any orders for it are struck out too, and
 // returned.
 pub fn Hotel.cancel(edit self, guest: Guest) {
+  claim succeeds == (old @stays).any(stay => stay.guest == guest)
+  claim if fails { identical(self, old self) }
+
+  claim if succeeds {
+    @stays == (old @stays).filter(stay => stay.guest != guest)
+      and @inventory.journal == rulebook.sent_back(guest.belonging, old @inventory.journal, @day)
+      and @orders_left >= old @orders_left
+  }
+
+  claim if succeeds and rulebook.was_brought_in(guest.belonging, old @inventory.journal, @day) {
+    @inventory.state(guest.belonging).place is :away
+  }
+
+  claim if succeeds {
+    @checkpoints.last() is some(last)
+      and @checkpoints == old @checkpoints + [last]
+      and last.decision == :cancellation(guest)
+      and last.stays == old @stays
+      and last.orders_left == old @orders_left
+      and last.journal_size <= @inventory.journal.size
+      and @inventory.journal[..last.journal_size] + last.later_steps == old @inventory.journal
+  }
+
+  claim identical(self, Hotel {
+    ..old self,
+    stays: @stays,
+    orders_left: @orders_left,
+    inventory: @inventory,
+    checkpoints: @checkpoints,
+  })
+
   at = @stays.find_where(stay => stay.guest == guest) else fail Refusal.not_staying(guest)
   thing = guest.belonging
   journal_size = @inventory.find_arrival(thing, @day) else @inventory.journal.size
@@ -284,7 +342,41 @@ pub fn Hotel.cancel(edit self, guest: Guest) {
   @checkpoints.push(Checkpoint { ..@checkpoint(:cancellation(guest)), journal_size, later_steps })
   _ = @stays.remove(at)
   @orders_left += later_steps.count(step => step.thing == thing and step.cause is :order)
+  proof cuts_at_the_arrival(@inventory.journal, journal_size, thing, @day)
+  proof inventory.strike_out(@inventory.journal[..journal_size], later_steps, thing)
   @inventory.rewrite(journal_size, later_steps.filter(step => step.thing != thing))
+}
+
+// A thing that came today was away until then, so all of today's steps for it are from there on.
+proof fn cuts_at_the_arrival(journal: [Entry], from: Size, thing: Thing, day: Int) {
+  require has_no_gaps(journal), ends_in_pencil(journal, day), only_arrivals_enter(journal)
+  require from <= journal.size
+  require if from < journal.size {
+    rulebook.was_brought_in(thing, [journal[from]], day)
+  } else {
+    not rulebook.was_brought_in(thing, journal, day)
+  }
+
+  spec earlier = journal[..from]
+  spec later = journal[from..]
+  spec left = earlier + later.filter(step => step.thing != thing)
+
+  claim rulebook.sent_back(thing, journal, day) == left
+  claim rulebook.is_in_pencil(left, from, day)
+  claim rulebook.orders_on(day, left)
+      + later.count(step => step.thing == thing and step.cause is :order)
+    == rulebook.orders_on(day, journal)
+
+  if from < journal.size {
+    prove state_after(earlier, thing).place is :away
+    prove inventory.size_at_last_step(earlier, thing) <= from
+    prove every entry in earlier {
+      not (entry.thing == thing and rulebook.is_pencilled(entry, day))
+    }
+
+    prove every entry in later { rulebook.is_pencilled(entry, day) }
+    prove journal == earlier + later
+  }
 }
 
 // Has the housekeeper do something to a thing, and returns the journal's entry for it.
@@ -325,7 +417,7 @@ pub fn Hotel.undo(edit self) -> Decision {
       and result == last.decision
       and @stays == last.stays
       and @orders_left == last.orders_left
-      and @inventory.journal == (old @inventory.journal)[..last.journal_size]
+      and @inventory.journal == (old @inventory.journal)[..last.journal_size] + last.later_steps
       and @porters
         == if result is :assignment(id, before) {
           (old @porters).with_item_at(id, before)

@@ -20,7 +20,7 @@ pub spec fn state_after(journal: [Entry], thing: Thing) -> State {
 }
 
 // Counts a journal's entries, up to and including a thing's last one.
-spec fn size_at_last_step(journal: [Entry], thing: Thing) -> Int {
+pub spec fn size_at_last_step(journal: [Entry], thing: Thing) -> Int {
   claim 0 <= result <= journal.size
   claim every at in result..journal.size { journal[at].thing != thing }
   claim if result == 0 {
@@ -76,6 +76,21 @@ fn state_in(journal: [Entry], latest: Map<Thing, Size>, thing: Thing) -> State {
 
 pub proof fn journal_decides_all(one: Inventory, other: Inventory) {
   claim if one.journal == other.journal { one == other }
+}
+
+// Striking out one thing's later steps puts it back as it was, and leaves no gap in any trace.
+pub proof fn strike_out(earlier: [Entry], later: [Entry], thing: Thing) {
+  require has_no_gaps(earlier + later)
+
+  spec left = earlier + later.filter(step => step.thing != thing)
+
+  claim has_no_gaps(left)
+  claim state_after(left, thing) == state_after(earlier, thing)
+  claim every other: Thing {
+    other == thing or state_after(left, other) == state_after(earlier + later, other)
+  }
+
+  if later.size > 0 { strike_out(earlier, later[..later.size - 1], thing) }
 }
 
 pub fn Inventory.new() -> Inventory {

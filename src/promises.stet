@@ -10,6 +10,7 @@ pub type Plan =
   | assign(name: Text, area: Area?, shift: Shift?)
   | accept(Guest, Floor)
   | move(Guest, Floor)
+  | cancel(Guest)
   | order(Thing, Order)
 
 // The hotel includes what's left to take back, so this covers repeated undoing too.
@@ -22,6 +23,7 @@ pub fn undo_reverses(hotel: Hotel, plan: Plan) -> Bool {
       :assign(name, area, shift) => _ = played.assign(name, area, shift)
       :accept(guest, floor) => played.accept(guest, floor)
       :move(guest, floor) => played.move(guest, floor)
+      :cancel(guest) => played.cancel(guest)
       :order(thing, order) => _ = played.give_order(thing, order)
     }
   } catch _ {

@@ -163,11 +163,33 @@ pub spec fn orders_on(day: Int, journal: [Entry]) -> Int {
   journal.count(entry => entry.day == day and entry.cause is :order)
 }
 
-// Says whether every step from this position on was the player's own doing, on this day.
+// Says whether a step was the player's own doing, on this day.
+pub spec fn is_pencilled(entry: Entry, day: Int) -> Bool {
+  entry.day == day and entry.cause is :arrival | :order
+}
+
+// Says whether every step from this position on was.
 pub spec fn is_in_pencil(journal: [Entry], from: Int, day: Int) -> Bool {
-  every at, entry in journal {
-    at < from or (entry.day == day and entry.cause is :arrival | :order)
+  every at, entry in journal { at < from or is_pencilled(entry, day) }
+}
+
+// Says whether every other step of one journal is in the same place in another.
+pub spec fn keeps_the_past(one: [Entry], other: [Entry], day: Int) -> Bool {
+  every at, entry in one {
+    is_pencilled(entry, day) or (at < other.size and other[at] == entry)
   }
+}
+
+pub spec fn was_brought_in(thing: Thing, journal: [Entry], day: Int) -> Bool {
+  any entry in journal {
+    entry.thing == thing and entry.day == day and entry.cause is :arrival
+  }
+}
+
+// Returns the journal once a belonging's owner has been sent back to the desk.
+pub spec fn sent_back(thing: Thing, journal: [Entry], day: Int) -> [Entry] {
+  if not was_brought_in(thing, journal, day) { return journal }
+  journal.filter(entry => not (entry.thing == thing and is_pencilled(entry, day)))
 }
 
 // Returns how a thing starts the next day, given its state at breakfast.
