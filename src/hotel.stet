@@ -309,8 +309,14 @@ pub fn Hotel.cancel(edit self, guest: Guest) {
   claim if succeeds {
     @stays == (old @stays).filter(stay => stay.guest != guest)
       and @inventory.journal == rulebook.sent_back(guest.belonging, old @inventory.journal, @day)
-      and @orders_left >= old @orders_left
   }
+
+  // It's free, and only orders for a belonging that goes back out are returned.
+  claim @orders_left >= old @orders_left
+  claim @orders_left == old @orders_left
+    or (@inventory.state(guest.belonging).place is :away and any entry in old @inventory.journal {
+      entry.thing == guest.belonging and entry.day == @day and entry.cause is :order
+    })
 
   claim if succeeds and rulebook.was_brought_in(guest.belonging, old @inventory.journal, @day) {
     @inventory.state(guest.belonging).place is :away
