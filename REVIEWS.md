@@ -1,5 +1,34 @@
 # Reviews
 
+## 2027-01-08, at e4648f1 (a second look)
+**One small bug,** in reading a line. I found none in the hotel's rules.
+
+### Bug: "the third shift" is obeyed as "the third floor"
+With `--seed 7`:
+
+    ring
+    ring
+    ring
+    accept bluster 2
+    assign buffle to the third shift
+    night
+
+- **The right answer** is to refuse the assignment, as `assign buffle to the last shift` is refused, or to put Buffle on the dawn shift. The line names a shift and no floor, so her floors shouldn't change. README.md says that a line is read "with no word dropped that matters".
+- **The program** leaves her in the evening, and confines her to the third floor. Its reply, "Buffle has the evening shift: third.", doesn't say "floor". The Colonel's helmet stays wet and he pays nothing, where he pays 9 after `assign buffle to the dawn shift`. `undo` mends it, but only before the night.
+- **Likewise,** `assign hoist first shift` gives the first floor, `assign hoist floor 1 shift 2` gives floors 1 to 2, and `assign hoist lobby second shift` gives the lobby to floor 2. None changes the shift.
+
+### What I tried
+The last review modelled the rules, so I looked at the wording, everyday phrasing and the terminal.
+- **3,000 random games, of 28,000 nights, read back from the printed words alone.** Each night's log and morning news had to lead from one map to the next, and each trace to the last map. I also checked every "That sets off", "Round it goes again", roll call, remark on a bill, till and weekly review, and each thing's foretelling with its reasons. All agreed.
+- **The owner's thirteen example games,** in the built program. All match exactly.
+- **Everyday ways to write a command.** That found the bug. The other lines were read rightly or refused.
+- **The terminal and streams:** stopping and resuming, a resize signal, Ctrl-D in mid-line, 300 pasted lines, a non-blocking terminal, a byte order mark, no final newline, closed input and output, and a full disk. A random game replays from its printed seed.
+- **Size:** ten years with 30 porters, and then 1,000 foretellings, took about a second and 13 MB.
+
+### For the owner to decide
+The last review's three points still stand. There's one more:
+- **Lost property leaves without a word.** After `accept vole 1`, `carry carpetbag 3`, `night`, `carry carpetbag lobby`, `night`, the bag is gone from the map, and the morning's news doesn't mention it. Porters can send it off in the same way. `rules` allows this, and `trace carpetbag` says where it went.
+
 ## 2027-01-08, at fa493c0 (after `cancel`)
 **No bug found.**
 
