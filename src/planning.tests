@@ -1,17 +1,5 @@
 // Whole games in which the player foretells, moves, cancels and undoes. A typed line follows "> ".
-import ./desk
-import ./hotel { Hotel }
-
-fn check_game(transcript: Str) {
-  var hotel = Hotel.new(7), played = List<Text>()
-  for line in transcript.lines() {
-    typed = line.strip_prefix("> ") else continue
-    played.push(line)
-    played.append(desk.answer(edit hotel, typed).lines)
-  }
-
-  expect played.join("\n") == "{transcript}\n"
-}
+import ./transcript { check_game }
 
 test "foretelling is free, and its takings are breakfast's" {
   check_game("""
