@@ -42,13 +42,13 @@ expect parse("splash cat") == :order(:cat, :splash)
 expect parse("lock cat") == :order(:cat, :lock)
 expect parse("carry cat") fails :usage(:carry)
 
-const small_words: List<Text> = ["the", "to", "on", "in", "at", "floor", "floors", "shift"]
+const small_words: List<Text> = ["the", "to", "on", "in", "at", "floor", "floors"]
 
 // Returns the words that the game itself teaches a player.
 fn vocabulary() -> List<Text> {
   phrases = Verb.all.map(verb => "{verb.name}")
     + Floor.all.map(floor => floor.location())
-    + Shift.all.map(shift => "{shift.name}")
+    + Shift.all.map(shift => "{shift.name} shift")
     + Thing.all.map(thing => "{thing.label}")
     + Guest.all.map(guest => guest.title.lower_ascii())
     + small_words
@@ -63,8 +63,10 @@ fn objects_of(command: Command) -> Text {
     :cancel(guest) => guest.title.lower_ascii()
     :order(thing, :carry_to(floor)) => "{thing.label} {floor.name}"
     :order(thing, _) | :trace(thing) | :foretell(some(thing)) => "{thing.label}"
-    :assign(name, area, shift) =>
-      "{name} {area?.low.name else ""} {area?.high.name else ""} {shift?.name else ""}"
+    :assign(name, area, shift) => {
+      when = shift.map(each => "{each.name} shift") else ""
+      "{name} {area?.low.name else ""} {area?.high.name else ""} {when}"
+    }
     :look | :staff | :guests | :undo | :foretell(none) | :night | :rules | :help | :quit => ""
   }
 }
@@ -93,6 +95,7 @@ test "a stray word is never dropped to make a line into a command" {
     "foretell the stuffed moose",
     "quit",
     "assign hoist lobby",
+    "assign hoist dawn",
     "accept miss vole first",
     "move miss vole to the second floor",
     "cancel miss vole",

@@ -318,3 +318,48 @@ test "after a cancellation, the hotel is as if that guest had never been booked"
     _ = hotel.pass_night()
   }
 }
+
+// Leaves out some of a line's operands, and puts "shift" and perhaps a stray word among the rest.
+fn speaking_of_a_shift(edit rng: random.Rng, line: Str) -> List<Text> {
+  var words = line.words().map(word => "{word}")
+  while words.size > 1 and rng.below(3) == 0 { _ = words.remove(1 + rng.below(words.size - 1)) }
+  if rng.below(3) == 0 {
+    stray = draw(edit rng, ["the", "floor", "third", "2", "all", "last", "dawn", "shift"])
+    words.insert(1 + rng.below(words.size), stray)
+  }
+
+  words.insert(1 + rng.below(words.size), "shift")
+  words
+}
+
+test "a line that speaks of a shift changes nothing, unless it's an assignment that names one" (
+  seed: Int,
+) {
+  var hotel = Hotel.new(seed), rng = random.new(seed)
+  for _ in 0..100 {
+    move = if rng.below(4) == 0 {
+      Move.ask(draw(edit rng, Verb.all))
+    } else {
+      likely_move(edit rng, hotel)
+    }
+
+    words = speaking_of_a_shift(edit rng, move.line(hotel))
+    line = words.join(" ")
+    var played = copy hotel, expected = copy hotel
+    reply = answer(edit played, line)
+
+    if words[0] != "assign" {
+      // It fares like a word that the game has never heard of.
+      other = answer(edit expected, line.replace("shift", "sheep"))
+      expect reply.lines == other.lines.map(each => each.replace("sheep", "shift"))
+      expect played == hotel and not reply.ends_game
+    } else if words.any(word => word is "evening" | "midnight" | "dawn") {
+      expect reply == answer(edit expected, line.replace("shift", "")) and played == expected
+    } else {
+      expect reply.lines == ["Which shift? The shifts are evening, midnight and dawn.", ""]
+      expect played == hotel
+    }
+
+    move.make(edit hotel) catch _ {}
+  }
+}
