@@ -17,6 +17,7 @@
 11. A cancelled guest has no room, bill or breakfast, unless I book them again or undo.
 12. A cancellation changes no other guest's room, no porter's post and no other thing.
 13. Undoing a cancellation leaves the game exactly as it was before it.
+14. A line that speaks of a shift and doesn't name one changes nothing.
 
 ## Other rules that a player would notice
 The game's `rules` page gives the rest.
@@ -42,4 +43,5 @@ The game's `rules` page gives the rest.
 - `undo` takes back today's latest assignment, booking, move, cancellation or order that still stands, even an assignment that changed nothing. It passes over rings, pages, foretellings and refused lines. A line that was refused stays refused, even once what stood in its way is taken back.
 - The till starts at 30 crowns and may go below zero, with no penalty. A week earns one star for breaking even, and another for each 50 crowns of profit, up to five.
 - A line starts with its command. Beside the command's operands, small words such as "the" and the rest of a full name are skipped. Any other extra word gets the line refused, except after `help`.
+- An assignment that has the word "shift" and none of evening, midnight and dawn is refused with "Which shift?", whatever else is wrong with it. If it names one, "shift" is skipped. After any other command, it's an extra word.
 - The game ends at `quit` or the end of its input, and not at five stars. Nothing is saved. The same seed and lines always give the same game.

@@ -25,6 +25,7 @@ pub type Command =
 pub type Misread =
   | unknown_command(Text)
   | usage(Verb)
+  | unnamed_shift
   | not_a_posting(Text)
   | not_a_floor(Text)
   | not_a_guest(Text)
@@ -56,17 +57,18 @@ pub fn Verb.usage(self) -> Text { "{@name} {@operands}".trim_end() }
 
 // Skips small words and the rest of a full name, so that "accept Miss Vole on the first floor"
 // works too.
-fn without_fillers(words: [Str]) -> List<Str> {
+fn without_fillers(verb: Verb, words: [Str]) -> List<Str> {
   named_things = Thing.all.filter(thing => words.has(thing.name))
   named_guests = Guest.all.filter(guest => words.has(guest.name))
   kept = words.filter(word => {
-    is_filler = word is "the" | "to" | "on" | "in" | "at" | "floor" | "floors" | "shift"
+    is_filler = word is "the" | "to" | "on" | "in" | "at" | "floor" | "floors"
+      or (word == "shift" and verb is :assign)
       or named_things.any(thing => thing.name != word and thing.label.words().has(word))
       or named_guests.any(guest => guest.title.cut(' ').0.equals_no_case_ascii(word))
     not is_filler
   })
 
-  // With nothing beside them they aren't fillers: "night shift" doesn't mean "night".
+  // With nothing beside them they aren't fillers: "ring in" doesn't mean "ring".
   if kept.is_empty() { words } else { kept }
 }
 
@@ -76,8 +78,13 @@ pub fn parse(line: Str) -> Command? {
   words = lowered.words().list()
   first = try words.first()
   verb = Verb.from_name(first) else fail Misread.unknown_command(first)
-  operands = without_fillers(words[1..])
 
+  // Otherwise "the third shift" would be read as the third floor.
+  if verb is :assign and words.has("shift") and not Shift.all.any(shift => words.has(shift.name)) {
+    fail Misread.unnamed_shift
+  }
+
+  operands = without_fillers(verb, words[1..])
   match (verb, operands[..]) {
     (:look, []) => :look
     (:ring, [] | ["bell"]) => :ring

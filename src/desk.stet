@@ -180,6 +180,7 @@ fn misread_message(misread: Misread) -> Text {
   match misread {
     :unknown_command(word) => "Nobody here knows how to \"{word}\". Try: help"
     :usage(verb) => "Write it like this: {verb.usage()} ({verb.summary})"
+    :unnamed_shift => "Which shift? The shifts are evening, midnight and dawn."
     :not_a_posting(word) => "\"{word}\" isn't a floor or a shift. {manual.postings}"
     :not_a_floor(word) =>
       "\"{word}\" isn't a floor. The floors are cellar, lobby, 1, 2, 3 and attic."
