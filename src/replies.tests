@@ -85,3 +85,134 @@ test "no other command takes a shift for a floor" {
     Write it like this: accept GUEST FLOOR (give a guest a room for tonight)
     """)
 }
+
+test "the news tells of lost property that's sent on, and only that morning" {
+  check_game("""
+    > accept vole 1
+    Miss Vole takes a room on the first floor. The carpetbag is in the lobby.
+
+    > carry carpetbag 3
+    Mrs Plumb carries the carpetbag to the third floor.
+    Orders left: 2.
+
+    > night
+    NIGHT LOG, NIGHT 1
+    Nothing stirs.
+
+    BREAKFAST
+    Miss Vole sighs and pays 2.
+      no  my carpetbag on my floor (it's on the third floor)
+      +2  no chores on my floor in the midnight shift
+
+    Takings 2, breakfasts 4, wages 0: a loss of 2 crowns.
+
+    Miss Vole leaves without the carpetbag, which is on the third floor.
+
+    DAY 2
+    This week's profit: -2 of the 200 for five stars, with 6 nights to go.
+    Till: 28 crowns. Porters: 0. Orders left: 3.
+      attic   wet stuffed moose
+      third   shiny suit of armour, dusty carpetbag (a bag)
+      second  dusty piano
+      first   shiny cat
+      lobby   dusty desk bell, wet fern
+      cellar  warm kettle
+
+    WAITING AT THE DESK
+      Madame Trill, a soprano, with a shiny hatbox (a bag)
+        4 for my hatbox on my floor
+        4 for the piano on my floor
+        5 for something ringing on my floor
+      Count Pall, homesick for his crypt, with a shiny coffin
+        9 for my coffin dusty
+        4 for my coffin on my floor
+        2 for nothing shiny on my floor
+      Professor Slow, travelling with a friend, with a dusty tortoise
+        9 for my tortoise warm
+        4 for my tortoise on my floor
+      Mr Tally, a student of inefficiency, with a bagged parcel
+        9 for my parcel handled by 4 different porters
+        7 for at least 5 chores on my floor
+
+    > carry carpetbag lobby
+    Mrs Plumb carries the carpetbag to the lobby.
+    Orders left: 2.
+
+    > night
+    NIGHT LOG, NIGHT 2
+    Nothing stirs.
+
+    BREAKFAST
+    Takings 0, breakfasts 0, wages 0: a profit of 0 crowns.
+
+    The carpetbag is sent on to Miss Vole from the lobby.
+
+    DAY 3
+    This week's profit: -2 of the 200 for five stars, with 5 nights to go.
+    Till: 28 crowns. Porters: 0. Orders left: 3.
+      attic   wet stuffed moose
+      third   shiny suit of armour
+      second  dusty piano
+      first   shiny cat
+      lobby   dusty desk bell, wet fern
+      cellar  warm kettle
+
+    WAITING AT THE DESK
+      Judge Peruke, due in court at nine, with a wet wig
+        9 for my wig dusty
+        9 for my wig handled by 3 different porters
+      Mr Nobody, who was never here, with a shiny statuette
+        9 for my statuette bagged
+        4 for my statuette on my floor
+        2 for no chores on my floor in the dawn shift
+      Widow Moggs, who prefers animals, with a warm basket (a bag)
+        4 for my basket on my floor
+        4 for the cat on my floor
+        2 for nothing ringing on my floor
+      Canon Snore, who must not miss his train, with a dusty alarm clock
+        9 for my alarm clock ringing
+        4 for my alarm clock on my floor
+        2 for no chores on my floor in the midnight shift
+
+    > trace carpetbag
+    TRACE OF THE CARPETBAG
+      day 1              Its owner leaves it in the lobby, dusty.
+      day 1              Mrs Plumb carries it to the third floor.
+      day 2              Mrs Plumb carries it to the lobby.
+      day 3              It goes home from the lobby.
+    It's now out of the hotel, and dusty.
+
+    > night
+    NIGHT LOG, NIGHT 3
+    Nothing stirs.
+
+    BREAKFAST
+    Takings 0, breakfasts 0, wages 0: a profit of 0 crowns.
+
+    DAY 4
+    This week's profit: -2 of the 200 for five stars, with 4 nights to go.
+    Till: 28 crowns. Porters: 0. Orders left: 3.
+      attic   wet stuffed moose
+      third   shiny suit of armour
+      second  dusty piano
+      first   shiny cat
+      lobby   dusty desk bell, wet fern
+      cellar  warm kettle
+
+    WAITING AT THE DESK
+      Captain Brine, unable to sleep on dry land, with a dusty kitbag (a bag)
+        4 for my kitbag on my floor
+        5 for my kitbag wet
+        5 for something wet on my floor
+      Mr Ague, who feels a chill coming, with a wet satchel (a bag)
+        4 for my satchel on my floor
+        5 for something warm on my floor
+        2 for nothing wet on my floor
+      Herr Oompah, a one-man band, with a wet tuba
+        9 for my tuba ringing
+        7 for at least 4 chores on my floor
+      Old Yukon, lonely for the north, with a dusty rucksack (a bag)
+        4 for my rucksack on my floor
+        4 for the stuffed moose on my floor
+    """)
+}
