@@ -18,6 +18,7 @@
 12. A cancellation changes no other guest's room, no porter's post and no other thing.
 13. Undoing a cancellation leaves the game exactly as it was before it.
 14. A line that speaks of a shift and doesn't name one changes nothing.
+15. Whatever leaves the hotel in the morning either belongs to one of that night's guests or is named once in the news. Nothing that stays is said to be sent on.
 
 ## Other rules that a player would notice
 The game's `rules` page gives the rest.
@@ -34,6 +35,7 @@ The game's `rules` page gives the rest.
 - A belonging that a cancelled guest brought today goes back out. Its trace loses that arrival and any orders for it since, and those orders are returned. Lost property from an earlier stay remains where it is, and today's orders for it stand.
 - Accepting a cancelled guest is a new booking. They come last in lists and bills, and a belonging that went out is newly brought in.
 - A guest who returns for lost property finds it where and as it is. Otherwise a belonging always arrives in the same condition.
+- The morning's news has a "sent on" line for each belonging that goes home when its owner had no room that night, even if it was locked up or the booking was cancelled. These come after the "leaves without" lines and before the leaks, warmth and dust, in the order that the map lists things on a floor.
 - A locked thing is out of every porter's reach until the morning, or until it's carried, and still counts for the guests on its floor. Carrying it to the floor that it's on just lets it out.
 - Direct orders go to the housekeeper, who isn't a porter. They aren't chores, so they count toward no guest's need for bustle, quiet or handling.
 - An order that would change nothing is refused. Unused orders aren't carried over.

@@ -30,6 +30,11 @@ pub fn write_news(edit page: Page, outcome: Outcome, hotel: Hotel) {
     }
   }
 
+  // The map lists things in this order.
+  for owner in outcome.sent_on_to.sorted_by(guest => Int(guest.belonging)) {
+    page.say("The {owner.belonging.label} is sent on to {owner.title} from the lobby.")
+  }
+
   for entry in outcome.weather {
     page.say(tracing.weather_text(entry, "the {entry.thing.label}"))
   }

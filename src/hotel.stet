@@ -458,6 +458,7 @@ pub fn Hotel.foretell(self) -> Outcome {
 pub data Outcome {
   night: Night,
   bills: List<Bill>,
+  sent_on_to: List<Guest>,  // Those who had no room, and whose lost property went home.
   weather: List<Entry>,
   summoned: Porter?,             // The porter who came because another one struck the bell.
   reviewed_profit: Int? = none,  // The week's profit, if this night ended a week.
@@ -534,14 +535,14 @@ pub fn Hotel.pass_night(edit self) -> Outcome {
   @orders_left = orders.each_day
   @checkpoints = []
   morning.unlock_cabinets(edit @inventory, @day)
-  morning.see_off(edit @inventory, @stays, @day)
+  sent_on_to = morning.see_off(edit @inventory, @stays, @day)
   @stays = []
   weather = morning.apply_weather(edit @inventory, @day)
 
   // One porter answers however often the bell was struck, or the staff would grow exponentially.
   summoned: Porter? = if was_bell_struck(night) { @ring() } else { none }
 
-  var outcome = Outcome { night, bills: paid, weather, summoned }
+  var outcome = Outcome { night, bills: paid, sent_on_to, weather, summoned }
   @till += outcome.profit()
   @week_profit += outcome.profit()
   if guide.night_of_week(night.day) == guide.nights_in_week {

@@ -27,14 +27,15 @@ pub fn unlock_cabinets(edit inventory: Inventory, day: Int) {
 }
 
 // A belonging leaves if it's on its owner's floor, or in the lobby, from where it can be posted.
-// Anywhere else, it stays on as lost property.
-pub fn see_off(edit inventory: Inventory, stays: [Stay], day: Int) {
+// Anywhere else, it stays on as lost property. Returns those who had no room, and are sent theirs.
+pub fn see_off(edit inventory: Inventory, stays: [Stay], day: Int) -> List<Guest> {
   claim adds_no_chores(old inventory.journal, inventory.journal)
   claim rulebook.adds_morning_steps(old inventory.journal, inventory.journal, day)
   claim every thing: Thing {
     inventory.state(thing) == rulebook.after_departures(thing, (old inventory).state(thing), stays)
   }
 
+  var sent_on_to = List<Guest>()
   for at, guest in Guest.all {
     invariant every thing: Thing {
       before = (old inventory).state(thing)
@@ -46,8 +47,11 @@ pub fn see_off(edit inventory: Inventory, stays: [Stay], day: Int) {
     state = inventory.state(guest.belonging)
     if state.place is :on(floor) and (floor is :lobby or stays.has(Stay { guest, floor })) {
       _ = inventory.record(day, :departure, guest.belonging, State { ..state, place: :away })
+      if not stays.any(stay => stay.guest == guest) { sent_on_to.push(guest) }
     }
   }
+
+  sent_on_to
 }
 
 // The roof leaks and the boiler is lit. Elsewhere, things cool down or fall silent.
