@@ -698,3 +698,68 @@ test "lost property is sent on though it's locked up and the booking was cancell
         7 for at least 3 chores on my floor
     """)
 }
+
+test "a cancellation tells of the orders that it returns, if there are any" {
+  check_game("""
+    > accept vole 1
+    Miss Vole takes a room on the first floor. The carpetbag is in the lobby.
+
+    > carry carpetbag attic
+    Mrs Plumb carries the carpetbag to the attic.
+    Orders left: 2.
+
+    > cancel vole
+    Miss Vole's booking is cancelled.
+    Taken back: 1 order for the carpetbag.
+    Orders left: 3.
+
+    > undo
+    Taken back: Miss Vole's cancellation.
+    Orders left: 2.
+
+    > splash carpetbag
+    Mrs Plumb empties a jug over the carpetbag.
+    Orders left: 1.
+
+    > lock cat
+    Mrs Plumb locks the cat in the glass cabinet on the first floor.
+    Orders left: 0.
+
+    > cancel vole
+    Miss Vole's booking is cancelled.
+    Taken back: 2 orders for the carpetbag.
+    Orders left: 2.
+
+    > accept bluster 1
+    Colonel Bluster takes a room on the first floor. The helmet is in the lobby.
+
+    > cancel bluster
+    Colonel Bluster's booking is cancelled.
+
+    > look
+    DAY 1
+    This week's profit: 0 of the 200 for five stars, with 7 nights to go.
+    Till: 30 crowns. Porters: 0. Orders left: 2.
+      attic   wet stuffed moose
+      third   shiny suit of armour
+      second  dusty piano
+      first   shiny cat (locked up)
+      lobby   dusty desk bell, wet fern
+      cellar  warm kettle
+
+    WAITING AT THE DESK
+      Miss Vole, a governess on the run, with a dusty carpetbag (a bag)
+        4 for my carpetbag on my floor
+        2 for no chores on my floor in the midnight shift
+      Colonel Bluster, on parade tomorrow, with a wet helmet
+        9 for my helmet shiny
+        7 for at least 2 chores on my floor
+      Dr Frond, a botanist, with a shiny orchid
+        5 for my orchid wet
+        4 for the fern on my floor
+      Aunt Pekoe, who would kill for a cup, with a ringing teapot
+        4 for the kettle on my floor
+        5 for something warm on my floor
+        5 for my teapot wet
+    """)
+}
