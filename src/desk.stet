@@ -62,6 +62,11 @@ fn obey(edit hotel: Hotel, edit page: Page, command: Command) {
       and hotel.till == old hotel.till
   }
 
+  // Whenever the number of orders left changes, the player is told the new one. The map has it too.
+  claim hotel.orders_left == old hotel.orders_left
+    or (any Page.say(_, text) returned _ { text == screens.orders_left(hotel) })
+    or any screens.look(_, shown) returned _ { shown.orders_left == hotel.orders_left }
+
   // The hotel's own claims hold for the player's commands: each is handed over as it was given, is
   // refused only if the hotel refuses it, and has nothing else done before or after it.
   claim before Hotel.assign(given, name, area, shift) {

@@ -319,6 +319,42 @@ test "after a cancellation, the hotel is as if that guest had never been booked"
   }
 }
 
+test "whenever a line changes how many orders are left, its reply gives the new number" (
+  seed: Int,
+) {
+  var hotel = Hotel.new(seed), rng = random.new(seed)
+  for _ in 0..200 {
+    // Orders for the guests' own things are the ones that a cancellation may return.
+    own = hotel.stays.first()?.guest.belonging else :cat
+    move = match rng.below(8) {
+      0 => draw(edit rng, [Move.night, :ask(draw(edit rng, Verb.all))])
+      1 => Move.accept(0, :first)
+      2..=4 => draw(edit rng, [Move.carry(own, :attic), :splash(own), :lock(own), :cancel(0)])
+      else => likely_move(edit rng, hotel)
+    }
+
+    before = copy hotel
+    reply = replies(edit hotel, [move.line(hotel)])
+    count = "Orders left: {hotel.orders_left}.\n"
+    expect hotel.orders_left == before.orders_left or reply.contains(count)
+    expect reply.count("Orders left") == reply.count(count)
+
+    :cancel(booking) = move else continue
+    guest = before.stays.get(booking % 4)?.guest else continue
+    struck = orders_in_trace(before, guest.belonging) - orders_in_trace(hotel, guest.belonging)
+    expect reply
+      == "{guest.title}'s booking is cancelled.\n" + match struck {
+        0 => ""
+        1 => "Taken back: 1 order for the {guest.belonging.label}.\n{count}"
+        else => "Taken back: {struck} orders for the {guest.belonging.label}.\n{count}"
+      }
+  }
+}
+
+fn orders_in_trace(hotel: Hotel, thing: Thing) -> Int {
+  hotel.inventory.trace_of(thing).count(step => step.cause is :order)
+}
+
 // Leaves out some of a line's operands, and puts "shift" and perhaps a stray word among the rest.
 fn speaking_of_a_shift(edit rng: random.Rng, line: Str) -> List<Text> {
   var words = line.words().map(word => "{word}")
