@@ -1,7 +1,7 @@
 # Notes
 
 ## Open questions about the spec
-- **What becomes of today's orders for a belonging that goes back out with a cancelled guest?** The ticket says that its trace loses the arrival, and that everything else stands. Both can't hold after `accept vole 1`, `carry carpetbag attic`, `cancel vole`: the trace would have Mrs Plumb carry a bag that never came, against rule 5. So those orders are struck out with the arrival and returned, just as if I had undone back to the booking and typed the rest again. The alternatives are to strike them out but leave them spent, to keep the whole trace and add a departure, or to refuse the cancellation.
+None.
 
 ## Rules that must always hold
 1. Each time I ring the bell, one new porter comes. No porter ever leaves or changes habit.
@@ -19,6 +19,7 @@
 13. Undoing a cancellation leaves the game exactly as it was before it.
 14. A line that speaks of a shift and doesn't name one changes nothing.
 15. Whatever leaves the hotel in the morning either belongs to one of that night's guests or is named once in the news. Nothing that stays is said to be sent on.
+16. Whenever a command changes how many orders I have left, its reply gives the new number.
 
 ## Other rules that a player would notice
 The game's `rules` page gives the rest.
@@ -32,7 +33,7 @@ The game's `rules` page gives the rest.
 - Four guests call each day, and all twenty call once in days 1 to 5, once in days 6 to 10, and so on. Turning one away is free.
 - `move` gives one of tonight's guests another room, for free. They keep their place in lists and bills, and their belonging stays where it is. It's refused if they have no room, then if they're on that floor already, and then if it has no free room.
 - `cancel` is free, even with no orders left, and is refused if the guest has no room. They wait at the desk again, in their old place among the day's callers. The other guests keep their order, and the other things draw the porters in the same order as before.
-- A belonging that a cancelled guest brought today goes back out. Its trace loses that arrival and any orders for it since, and those orders are returned. Lost property from an earlier stay remains where it is, and today's orders for it stand.
+- A belonging that a cancelled guest brought today goes back out. Its trace loses that arrival and any orders for it since, and those orders are returned. The reply then says how many, and how many are left. If none comes back, it's one line. Lost property from an earlier stay remains where it is, and today's orders for it stand.
 - Accepting a cancelled guest is a new booking. They come last in lists and bills, and a belonging that went out is newly brought in.
 - A guest who returns for lost property finds it where and as it is. Otherwise a belonging always arrives in the same condition.
 - The morning's news has a "sent on" line for each belonging that goes home when its owner had no room that night, even if it was locked up or the booking was cancelled. These come after the "leaves without" lines and before the leaks, warmth and dust, in the order that the map lists things on a floor.
