@@ -75,7 +75,10 @@ test "a line that's refused gets a reason, and changes nothing" {
     ("foretell dog", "You can't see any \"dog\"."),
     ("foretell cat fern", "Write it like this: foretell [THING]"),
     ("undo", "There's nothing to take back today."),
-    ("undo 2", "Write it like this: undo (take back an assignment, booking, move or order)"),
+    (
+      "undo 2",
+      "Write it like this: undo (take back an assignment, booking, move, cancellation\nor order)",
+    ),
     ("ring the alarm", "Write it like this: ring"),
     ("night shift", "Write it like this: night"),
     ("floors", "Nobody here knows how to \"floors\"."),

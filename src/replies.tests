@@ -76,13 +76,75 @@ test "an assignment has to name the shift that it speaks of" {
     """)
 }
 
-test "no other command takes a shift for a floor" {
+test "no other command takes a shift for a floor, and a refusal has help's words" {
   check_game("""
     > carry cat to the third shift
     Write it like this: carry THING FLOOR (order: take a thing to any floor)
 
     > accept frond first shift
     Write it like this: accept GUEST FLOOR (give a guest a room for tonight)
+
+    > night shift
+    Write it like this: night (go to bed, and let the porters work)
+
+    > undo 2
+    Write it like this: undo (take back an assignment, booking, move, cancellation
+    or order)
+
+    > undo
+    There's nothing to take back today.
+
+    > help shift
+    COMMANDS
+      look                        see the hotel
+      ring                        ring for another porter, who stays forever
+      staff                       list the porters and their habits
+      assign PORTER FLOORS SHIFT  set a porter's floors, shift or both
+      guests                      list today's guests and their needs
+      accept GUEST FLOOR          give a guest a room for tonight
+      move GUEST FLOOR            give a guest another room
+      cancel GUEST                send a guest back to the desk
+      carry THING FLOOR           order: take a thing to any floor
+      splash THING                order: make a thing wet
+      lock THING                  order: keep a thing from the porters tonight
+      undo                        take back an assignment, booking, move,
+                                  cancellation or order
+      foretell [THING]            learn tonight's bills, or one thing's fate
+      night                       go to bed, and let the porters work
+      trace THING                 follow a thing, porter by porter
+      rules                       learn how the hotel works
+      help                        show this page
+      quit                        leave the hotel
+
+    For example: assign hoist lobby-2 dawn, accept vole 1, carry cat attic.
+    The floors are cellar, lobby, 1, 2, 3 and attic. A porter can have one, a range
+    such as lobby-2, or all. The shifts are evening, midnight and dawn.
+
+    > look
+    DAY 1
+    This week's profit: 0 of the 200 for five stars, with 7 nights to go.
+    Till: 30 crowns. Porters: 0. Orders left: 3.
+      attic   wet stuffed moose
+      third   shiny suit of armour
+      second  dusty piano
+      first   shiny cat
+      lobby   dusty desk bell, wet fern
+      cellar  warm kettle
+
+    WAITING AT THE DESK
+      Miss Vole, a governess on the run, with a dusty carpetbag (a bag)
+        4 for my carpetbag on my floor
+        2 for no chores on my floor in the midnight shift
+      Colonel Bluster, on parade tomorrow, with a wet helmet
+        9 for my helmet shiny
+        7 for at least 2 chores on my floor
+      Dr Frond, a botanist, with a shiny orchid
+        5 for my orchid wet
+        4 for the fern on my floor
+      Aunt Pekoe, who would kill for a cup, with a ringing teapot
+        4 for the kettle on my floor
+        5 for something warm on my floor
+        5 for my teapot wet
     """)
 }
 
