@@ -31,6 +31,21 @@ test "help lists every command, and the rules give the limits" {
   expect replies(edit hotel, ["rules"]).contains("3 orders a day: carry, splash or lock.")
 }
 
+fn unwrapped(text: Str) -> Text { text.words().list().join(" ") }
+
+test "a refusal describes its command in the same words as help" {
+  var hotel = Hotel.new(1)
+  verb = each(Verb.all.filter(each => each is not :help))  // Nothing after `help` is refused.
+
+  // Each row of help starts two spaces in, and wraps further in than that.
+  rows = replies(edit hotel, ["help"]).replace("\n   ", " ").lines().map(row => unwrapped(row))
+  [description] = rows.filter_map(row => row.strip_prefix("{verb.usage()} "))
+    else panic("help should have one row for {verb.name}")
+
+  expect unwrapped(replies(edit hotel, ["{verb.name} 1 2 3 1"]))
+    == "Write it like this: {verb.usage()} ({description})"
+}
+
 test "help and the rules tell of cancelling, and of undoing it" {
   var hotel = Hotel.new(1)
   expect replies(edit hotel, ["help"]).contains(
