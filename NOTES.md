@@ -47,4 +47,5 @@ The game's `rules` page gives the rest.
 - The till starts at 30 crowns and may go below zero, with no penalty. A week earns one star for breaking even, and another for each 50 crowns of profit, up to five.
 - A line starts with its command. Beside the command's operands, small words such as "the" and the rest of a full name are skipped. Any other extra word gets the line refused, except after `help`.
 - An assignment that has the word "shift" and none of evening, midnight and dawn is refused with "Which shift?", whatever else is wrong with it. If it names one, "shift" is skipped. After any other command, it's an extra word.
+- A "Write it like this" refusal describes its command in the same words as `help`.
 - The game ends at `quit` or the end of its input, and not at five stars. Nothing is saved. The same seed and lines always give the same game.

@@ -44,7 +44,7 @@ pub table Verb | operands: Str         | summary: Str {
   carry        | "THING FLOOR"         | "order: take a thing to any floor"
   splash       | "THING"               | "order: make a thing wet"
   lock         | "THING"               | "order: keep a thing from the porters tonight"
-  undo         | ""                    | "take back an assignment, booking, move or order"
+  undo         | ""                    | "take back an assignment, booking, move, cancellation or order"
   foretell     | "[THING]"             | "learn tonight's bills, or one thing's fate"
   night        | ""                    | "go to bed, and let the porters work"
   trace        | "THING"               | "follow a thing, porter by porter"

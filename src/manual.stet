@@ -26,18 +26,10 @@ pub fn first_steps(edit page: Page) {
 
 pub fn help(edit page: Page) {
   page.heading("Commands")
-  for verb in Verb.all { page.item("  {verb.usage().pad_end(28)}", description(verb)) }
+  for verb in Verb.all { page.item("  {verb.usage().pad_end(28)}", verb.summary) }
   page.gap()
   page.say("For example: assign hoist lobby-2 dawn, accept vole 1, carry cat attic.")
   page.say(postings)
-}
-
-// A refusal quotes the summary too, so words that only `help` should have go here.
-fn description(verb: Verb) -> Str {
-  match verb {
-    :undo => "take back an assignment, booking, move, cancellation or order"
-    else => verb.summary
-  }
 }
 
 pub const postings: Str = "The floors are cellar, lobby, 1, 2, 3 and attic. A porter can have one, a range such as lobby-2, or all. The shifts are evening, midnight and dawn."
