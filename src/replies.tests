@@ -825,3 +825,122 @@ test "a cancellation tells of the orders that it returns, if there are any" {
         5 for my teapot wet
     """)
 }
+
+test "a porter's name is one word, and a number that stands alone is a floor" {
+  check_game("""
+    > ring
+    Ding.
+    Hoist unfolds himself from the dumbwaiter.
+      Hoist carries any unattended bag upstairs. Always.
+      Hoist has the evening shift: all floors.
+
+    > ring
+    Ding.
+    Buffle backs in through the door, wiping out her own footprints.
+      Buffle polishes whatever is wet. Always.
+      Buffle has the evening shift: all floors.
+
+    > ring
+    Ding.
+    Drizzle has apparently been behind the curtain all along, with a can.
+      Drizzle waters anything that shines. Always.
+      Drizzle has the evening shift: all floors.
+
+    > ring
+    Ding.
+    Clang marches in with a very small hammer.
+      Clang strikes anything that shines, to hear it ring. Always.
+      Clang has the evening shift: all floors.
+
+    > ring
+    Ding.
+    Rummage lets herself out of a parcel that came on Tuesday.
+      Rummage unwraps anything bagged, and it comes out shiny. Always.
+      Rummage has the evening shift: all floors.
+
+    > ring
+    Ding.
+    Sump climbs out of a drain and bows.
+      Sump carries whatever is wet downstairs. Always.
+      Sump has the evening shift: all floors.
+
+    > ring
+    Ding.
+    Suds rises from the laundry chute, pink to the elbows.
+      Suds washes anything dusty. Always.
+      Suds has the evening shift: all floors.
+
+    > ring
+    Ding.
+    Crumpet steps out of the fireplace, gently steaming.
+      Crumpet warms whatever is wet. Always.
+      Crumpet has the evening shift: all floors.
+
+    > ring
+    Ding.
+    Hush is suddenly beside you, one finger on the bell.
+      Hush puts anything that rings in a bag. Always.
+      Hush has the evening shift: all floors.
+
+    > ring
+    Ding.
+    Wince tiptoes in to ask who made that dreadful noise.
+      Wince carries anything that rings downstairs. Always.
+      Wince has the evening shift: all floors.
+
+    > ring
+    Ding.
+    Salver glides in beneath an empty tray.
+      Salver carries anything warm upstairs. Always.
+      Salver has the evening shift: all floors.
+
+    > ring
+    Ding.
+    Magpie drops from the chandelier, jingling.
+      Magpie carries anything that shines upstairs. Always.
+      Magpie has the evening shift: all floors.
+
+    > ring
+    Ding.
+    Ashby condenses out of a cough.
+      Ashby knocks out his pipe on anything warm, leaving it dusty. Always.
+      Ashby has the evening shift: all floors.
+
+    > ring
+    Ding.
+    Hoist-2 unfolds himself from the dumbwaiter.
+      Hoist-2 carries any unattended bag upstairs. Always.
+      Hoist-2 has the evening shift: all floors.
+
+    > assign hoist 2 dawn
+    Hoist has the dawn shift: second.
+
+    > assign hoist-2 midnight
+    Hoist-2 has the midnight shift: all floors.
+
+    > assign hoist-2 2
+    Hoist-2 has the midnight shift: second.
+
+    > staff
+    EVENING SHIFT
+      Buffle    all floors    polishes whatever is wet
+      Drizzle   all floors    waters anything that shines
+      Clang     all floors    strikes anything that shines, to hear it ring
+      Rummage   all floors    unwraps anything bagged, and it comes out shiny
+      Sump      all floors    carries whatever is wet downstairs
+      Suds      all floors    washes anything dusty
+      Crumpet   all floors    warms whatever is wet
+      Hush      all floors    puts anything that rings in a bag
+      Wince     all floors    carries anything that rings downstairs
+      Salver    all floors    carries anything warm upstairs
+      Magpie    all floors    carries anything that shines upstairs
+      Ashby     all floors    knocks out his pipe on anything warm, leaving it
+                              dusty
+
+    MIDNIGHT SHIFT
+      Hoist-2   second        carries any unattended bag upstairs
+
+    DAWN SHIFT
+      Hoist     second        carries any unattended bag upstairs
+    """)
+}
