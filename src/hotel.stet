@@ -523,6 +523,25 @@ pub fn Hotel.pass_night(edit self) -> Outcome {
 
   claim rulebook.adds_morning_steps(at_breakfast, @inventory.journal, @day)
 
+  // Only belongings leave. One whose owner had no room goes from the lobby, and is reported once.
+  // Nothing else is reported.
+  claim every thing: Thing {
+    if rulebook.has_left(thing, at_breakfast, @inventory.journal) {
+      any guest: Guest { guest.belonging == thing }
+    }
+  }
+
+  claim every guest: Guest {
+    result.sent_on_to.count(owner => owner == guest) == Int(
+      rulebook.has_left(guest.belonging, at_breakfast, @inventory.journal)
+        and (old @stays).all(stay => stay.guest != guest)
+    )
+  }
+
+  claim every owner in result.sent_on_to {
+    state_after(at_breakfast, owner.belonging).place is :on(:lobby) | :locked(:lobby)
+  }
+
   // One porter comes if another struck the desk bell. Nobody else does, and nobody's post changes.
   claim (result.summoned is not none) == rulebook.is_bell_struck(result.night.chores, old @porters)
   claim @porters
@@ -535,6 +554,10 @@ pub fn Hotel.pass_night(edit self) -> Outcome {
   @orders_left = orders.each_day
   @checkpoints = []
   morning.unlock_cabinets(edit @inventory, @day)
+  prove every one: Guest {
+    every other: Guest { one == other or one.belonging != other.belonging }
+  }
+
   sent_on_to = morning.see_off(edit @inventory, @stays, @day)
   @stays = []
   weather = morning.apply_weather(edit @inventory, @day)

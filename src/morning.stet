@@ -35,6 +35,11 @@ pub fn see_off(edit inventory: Inventory, stays: [Stay], day: Int) -> List<Guest
     inventory.state(thing) == rulebook.after_departures(thing, (old inventory).state(thing), stays)
   }
 
+  claim every guest: Guest {
+    result.count(each => each == guest)
+      == Int(rulebook.is_sent_on(guest, (old inventory).state(guest.belonging), stays))
+  }
+
   var sent_on_to = List<Guest>()
   for at, guest in Guest.all {
     invariant every thing: Thing {
@@ -42,6 +47,13 @@ pub fn see_off(edit inventory: Inventory, stays: [Stay], day: Int) -> List<Guest
       is_done = any owner: Guest { Int(owner) < at and owner.belonging == thing }
       inventory.state(thing)
         == if is_done { rulebook.after_departures(thing, before, stays) } else { before }
+    }
+
+    invariant every owner: Guest {
+      sent_on_to.count(each => each == owner) == Int(
+        Int(owner) < at
+          and rulebook.is_sent_on(owner, (old inventory).state(owner.belonging), stays)
+      )
     }
 
     state = inventory.state(guest.belonging)

@@ -224,6 +224,16 @@ pub spec fn after_departures(thing: Thing, state: State, stays: [Stay]) -> State
   if is_posted or is_taken { State { ..state, place: :away } } else { state }
 }
 
+// Says whether the news has a line for a guest's belonging, given its state once the cabinets are
+// unlocked.
+pub spec fn is_sent_on(guest: Guest, state: State, stays: [Stay]) -> Bool {
+  state.place == :on(:lobby) and every stay in stays { stay.guest != guest }
+}
+
+pub spec fn has_left(thing: Thing, before: [Entry], after: [Entry]) -> Bool {
+  state_after(before, thing).place is not :away and state_after(after, thing).place is :away
+}
+
 pub spec fn after_weather(state: State) -> State {
   if is_seen_on(:attic, state) { return State { ..state, condition: :wet } }
   if is_seen_on(:cellar, state) { return State { ..state, condition: :warm } }
