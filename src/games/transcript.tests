@@ -1,6 +1,6 @@
 // Helps tests play a whole game with seed 7, and compare all that it prints.
-import ./desk
-import ./hotel { Hotel }
+import ../desk
+import ../hotel { Hotel }
 
 // A typed line follows "> ".
 pub fn check_game(transcript: Str) {

@@ -1,152 +1,5 @@
-// Whole games about how the desk reads a line, and what it tells. A typed line follows "> ".
+// Whole games about belongings that are left behind, and how they get home.
 import ./transcript { check_game }
-
-test "an assignment has to name the shift that it speaks of" {
-  check_game("""
-    > ring
-    Ding.
-    Hoist unfolds himself from the dumbwaiter.
-      Hoist carries any unattended bag upstairs. Always.
-      Hoist has the evening shift: all floors.
-
-    > ring
-    Ding.
-    Buffle backs in through the door, wiping out her own footprints.
-      Buffle polishes whatever is wet. Always.
-      Buffle has the evening shift: all floors.
-
-    > ring
-    Ding.
-    Drizzle has apparently been behind the curtain all along, with a can.
-      Drizzle waters anything that shines. Always.
-      Drizzle has the evening shift: all floors.
-
-    > accept bluster 2
-    Colonel Bluster takes a room on the second floor. The helmet is in the lobby.
-
-    > assign buffle to the third shift
-    Which shift? The shifts are evening, midnight and dawn.
-
-    > assign hoist first shift
-    Which shift? The shifts are evening, midnight and dawn.
-
-    > assign hoist floor 1 shift 2
-    Which shift? The shifts are evening, midnight and dawn.
-
-    > assign hoist lobby second SHIFT
-    Which shift? The shifts are evening, midnight and dawn.
-
-    > assign buffle to the last shift
-    Which shift? The shifts are evening, midnight and dawn.
-
-    > assign nobody all shift
-    Which shift? The shifts are evening, midnight and dawn.
-
-    > staff
-    EVENING SHIFT
-      Hoist     all floors    carries any unattended bag upstairs
-      Buffle    all floors    polishes whatever is wet
-      Drizzle   all floors    waters anything that shines
-
-    > assign buffle to the dawn shift
-    Buffle has the dawn shift: all floors.
-
-    > assign hoist floor 2 shift midnight
-    Hoist has the midnight shift: second.
-
-    > assign drizzle to the third floor
-    Drizzle has the evening shift: third.
-
-    > staff
-    EVENING SHIFT
-      Drizzle   third         waters anything that shines
-
-    MIDNIGHT SHIFT
-      Hoist     second        carries any unattended bag upstairs
-
-    DAWN SHIFT
-      Buffle    all floors    polishes whatever is wet
-
-    > foretell
-    Mrs Plumb peers into her teacup.
-    Colonel Bluster would pay 9.
-      +9  my helmet shiny
-      no  at least 2 chores on my floor (I counted 0)
-    Takings 9, breakfasts 4, wages 3: a profit of 2 crowns.
-    """)
-}
-
-test "no other command takes a shift for a floor, and a refusal has help's words" {
-  check_game("""
-    > carry cat to the third shift
-    Write it like this: carry THING FLOOR (order: take a thing to any floor)
-
-    > accept frond first shift
-    Write it like this: accept GUEST FLOOR (give a guest a room for tonight)
-
-    > night shift
-    Write it like this: night (go to bed, and let the porters work)
-
-    > undo 2
-    Write it like this: undo (take back an assignment, booking, move, cancellation
-    or order)
-
-    > undo
-    There's nothing to take back today.
-
-    > help shift
-    COMMANDS
-      look                        see the hotel
-      ring                        ring for another porter, who stays forever
-      staff                       list the porters and their habits
-      assign PORTER FLOORS SHIFT  set a porter's floors, shift or both
-      guests                      list today's guests and their needs
-      accept GUEST FLOOR          give a guest a room for tonight
-      move GUEST FLOOR            give a guest another room
-      cancel GUEST                send a guest back to the desk
-      carry THING FLOOR           order: take a thing to any floor
-      splash THING                order: make a thing wet
-      lock THING                  order: keep a thing from the porters tonight
-      undo                        take back an assignment, booking, move,
-                                  cancellation or order
-      foretell [THING]            learn tonight's bills, or one thing's fate
-      night                       go to bed, and let the porters work
-      trace THING                 follow a thing, porter by porter
-      rules                       learn how the hotel works
-      help                        show this page
-      quit                        leave the hotel
-
-    For example: assign hoist lobby-2 dawn, accept vole 1, carry cat attic.
-    The floors are cellar, lobby, 1, 2, 3 and attic. A porter can have one, a range
-    such as lobby-2, or all. The shifts are evening, midnight and dawn.
-
-    > look
-    DAY 1
-    This week's profit: 0 of the 200 for five stars, with 7 nights to go.
-    Till: 30 crowns. Porters: 0. Orders left: 3.
-      attic   wet stuffed moose
-      third   shiny suit of armour
-      second  dusty piano
-      first   shiny cat
-      lobby   dusty desk bell, wet fern
-      cellar  warm kettle
-
-    WAITING AT THE DESK
-      Miss Vole, a governess on the run, with a dusty carpetbag (a bag)
-        4 for my carpetbag on my floor
-        2 for no chores on my floor in the midnight shift
-      Colonel Bluster, on parade tomorrow, with a wet helmet
-        9 for my helmet shiny
-        7 for at least 2 chores on my floor
-      Dr Frond, a botanist, with a shiny orchid
-        5 for my orchid wet
-        4 for the fern on my floor
-      Aunt Pekoe, who would kill for a cup, with a ringing teapot
-        4 for the kettle on my floor
-        5 for something warm on my floor
-        5 for my teapot wet
-    """)
-}
 
 test "the news tells of lost property that's sent on, and only that morning" {
   check_game("""
@@ -761,7 +614,7 @@ test "lost property is sent on though it's locked up and the booking was cancell
     """)
 }
 
-test "a cancellation tells of the orders that it returns, if there are any" {
+test "undo leaves lost property, and its past, alone" {
   check_game("""
     > accept vole 1
     Miss Vole takes a room on the first floor. The carpetbag is in the lobby.
@@ -770,177 +623,463 @@ test "a cancellation tells of the orders that it returns, if there are any" {
     Mrs Plumb carries the carpetbag to the attic.
     Orders left: 2.
 
-    > cancel vole
-    Miss Vole's booking is cancelled.
-    Taken back: 1 order for the carpetbag.
-    Orders left: 3.
+    > night
+    NIGHT LOG, NIGHT 1
+    Nothing stirs.
 
-    > undo
-    Taken back: Miss Vole's cancellation.
-    Orders left: 2.
+    BREAKFAST
+    Miss Vole sighs and pays 2.
+      no  my carpetbag on my floor (it's in the attic)
+      +2  no chores on my floor in the midnight shift
 
-    > splash carpetbag
-    Mrs Plumb empties a jug over the carpetbag.
-    Orders left: 1.
+    Takings 2, breakfasts 4, wages 0: a loss of 2 crowns.
 
-    > lock cat
-    Mrs Plumb locks the cat in the glass cabinet on the first floor.
-    Orders left: 0.
+    Miss Vole leaves without the carpetbag, which is in the attic.
+    The roof leaks on the carpetbag.
 
-    > cancel vole
-    Miss Vole's booking is cancelled.
-    Taken back: 2 orders for the carpetbag.
-    Orders left: 2.
-
-    > accept bluster 1
-    Colonel Bluster takes a room on the first floor. The helmet is in the lobby.
-
-    > cancel bluster
-    Colonel Bluster's booking is cancelled.
-
-    > look
-    DAY 1
-    This week's profit: 0 of the 200 for five stars, with 7 nights to go.
-    Till: 30 crowns. Porters: 0. Orders left: 2.
-      attic   wet stuffed moose
+    DAY 2
+    This week's profit: -2 of the 200 for five stars, with 6 nights to go.
+    Till: 28 crowns. Porters: 0. Orders left: 3.
+      attic   wet stuffed moose, wet carpetbag (a bag)
       third   shiny suit of armour
       second  dusty piano
-      first   shiny cat (locked up)
+      first   shiny cat
       lobby   dusty desk bell, wet fern
       cellar  warm kettle
 
     WAITING AT THE DESK
-      Miss Vole, a governess on the run, with a dusty carpetbag (a bag)
+      Madame Trill, a soprano, with a shiny hatbox (a bag)
+        4 for my hatbox on my floor
+        4 for the piano on my floor
+        5 for something ringing on my floor
+      Count Pall, homesick for his crypt, with a shiny coffin
+        9 for my coffin dusty
+        4 for my coffin on my floor
+        2 for nothing shiny on my floor
+      Professor Slow, travelling with a friend, with a dusty tortoise
+        9 for my tortoise warm
+        4 for my tortoise on my floor
+      Mr Tally, a student of inefficiency, with a bagged parcel
+        9 for my parcel handled by 4 different porters
+        7 for at least 5 chores on my floor
+
+    > undo
+    There's nothing to take back today.
+
+    > night
+    NIGHT LOG, NIGHT 2
+    Nothing stirs.
+
+    BREAKFAST
+    Takings 0, breakfasts 0, wages 0: a profit of 0 crowns.
+
+    DAY 3
+    This week's profit: -2 of the 200 for five stars, with 5 nights to go.
+    Till: 28 crowns. Porters: 0. Orders left: 3.
+      attic   wet stuffed moose, wet carpetbag (a bag)
+      third   shiny suit of armour
+      second  dusty piano
+      first   shiny cat
+      lobby   dusty desk bell, wet fern
+      cellar  warm kettle
+
+    WAITING AT THE DESK
+      Judge Peruke, due in court at nine, with a wet wig
+        9 for my wig dusty
+        9 for my wig handled by 3 different porters
+      Mr Nobody, who was never here, with a shiny statuette
+        9 for my statuette bagged
+        4 for my statuette on my floor
+        2 for no chores on my floor in the dawn shift
+      Widow Moggs, who prefers animals, with a warm basket (a bag)
+        4 for my basket on my floor
+        4 for the cat on my floor
+        2 for nothing ringing on my floor
+      Canon Snore, who must not miss his train, with a dusty alarm clock
+        9 for my alarm clock ringing
+        4 for my alarm clock on my floor
+        2 for no chores on my floor in the midnight shift
+
+    > night
+    NIGHT LOG, NIGHT 3
+    Nothing stirs.
+
+    BREAKFAST
+    Takings 0, breakfasts 0, wages 0: a profit of 0 crowns.
+
+    DAY 4
+    This week's profit: -2 of the 200 for five stars, with 4 nights to go.
+    Till: 28 crowns. Porters: 0. Orders left: 3.
+      attic   wet stuffed moose, wet carpetbag (a bag)
+      third   shiny suit of armour
+      second  dusty piano
+      first   shiny cat
+      lobby   dusty desk bell, wet fern
+      cellar  warm kettle
+
+    WAITING AT THE DESK
+      Captain Brine, unable to sleep on dry land, with a dusty kitbag (a bag)
+        4 for my kitbag on my floor
+        5 for my kitbag wet
+        5 for something wet on my floor
+      Mr Ague, who feels a chill coming, with a wet satchel (a bag)
+        4 for my satchel on my floor
+        5 for something warm on my floor
+        2 for nothing wet on my floor
+      Herr Oompah, a one-man band, with a wet tuba
+        9 for my tuba ringing
+        7 for at least 4 chores on my floor
+      Old Yukon, lonely for the north, with a dusty rucksack (a bag)
+        4 for my rucksack on my floor
+        4 for the stuffed moose on my floor
+
+    > night
+    NIGHT LOG, NIGHT 4
+    Nothing stirs.
+
+    BREAKFAST
+    Takings 0, breakfasts 0, wages 0: a profit of 0 crowns.
+
+    DAY 5
+    This week's profit: -2 of the 200 for five stars, with 3 nights to go.
+    Till: 28 crowns. Porters: 0. Orders left: 3.
+      attic   wet stuffed moose, wet carpetbag (a bag)
+      third   shiny suit of armour
+      second  dusty piano
+      first   shiny cat
+      lobby   dusty desk bell, wet fern
+      cellar  warm kettle
+
+    WAITING AT THE DESK
+      Miss Quill, a novelist short of a plot, with a shiny valise (a bag)
+        9 for my valise handled by 3 different porters
+        4 for my valise on my floor
+        7 for at least 3 chores on my floor
+      Sir Errant, born too late, with a wet saddlebag (a bag)
+        4 for my saddlebag on my floor
+        4 for the suit of armour on my floor
+        5 for something shiny on my floor
+      Lady Gilt, who dresses for breakfast, with a wet tiara
+        9 for my tiara shiny
+        4 for my tiara on my floor
+        2 for nothing dusty on my floor
+      Mrs Gander, expecting a happy event, with a shiny goose egg
+        9 for my goose egg warm
+        9 for my goose egg handled by 2 different porters
+        2 for no chores on my floor in the evening shift
+
+    > night
+    NIGHT LOG, NIGHT 5
+    Nothing stirs.
+
+    BREAKFAST
+    Takings 0, breakfasts 0, wages 0: a profit of 0 crowns.
+
+    DAY 6
+    This week's profit: -2 of the 200 for five stars, with 2 nights to go.
+    Till: 28 crowns. Porters: 0. Orders left: 3.
+      attic   wet stuffed moose, wet carpetbag (a bag)
+      third   shiny suit of armour
+      second  dusty piano
+      first   shiny cat
+      lobby   dusty desk bell, wet fern
+      cellar  warm kettle
+
+    WAITING AT THE DESK
+      Miss Vole, a governess on the run, back for the wet carpetbag (a bag)
         4 for my carpetbag on my floor
         2 for no chores on my floor in the midnight shift
-      Colonel Bluster, on parade tomorrow, with a wet helmet
-        9 for my helmet shiny
-        7 for at least 2 chores on my floor
+      Mr Nobody, who was never here, with a shiny statuette
+        9 for my statuette bagged
+        4 for my statuette on my floor
+        2 for no chores on my floor in the dawn shift
       Dr Frond, a botanist, with a shiny orchid
         5 for my orchid wet
         4 for the fern on my floor
-      Aunt Pekoe, who would kill for a cup, with a ringing teapot
-        4 for the kettle on my floor
-        5 for something warm on my floor
-        5 for my teapot wet
-    """)
-}
+      Colonel Bluster, on parade tomorrow, with a wet helmet
+        9 for my helmet shiny
+        7 for at least 2 chores on my floor
 
-test "a porter's name is one word, and a number that stands alone is a floor" {
-  check_game("""
     > ring
     Ding.
     Hoist unfolds himself from the dumbwaiter.
       Hoist carries any unattended bag upstairs. Always.
       Hoist has the evening shift: all floors.
 
-    > ring
-    Ding.
-    Buffle backs in through the door, wiping out her own footprints.
-      Buffle polishes whatever is wet. Always.
-      Buffle has the evening shift: all floors.
+    > accept vole 2
+    Miss Vole takes a room on the second floor. The carpetbag is in the attic.
 
-    > ring
-    Ding.
-    Drizzle has apparently been behind the curtain all along, with a can.
-      Drizzle waters anything that shines. Always.
-      Drizzle has the evening shift: all floors.
+    > foretell carpetbag
+    Mrs Plumb peers into her teacup.
+    It would end up wet, in the attic.
 
-    > ring
-    Ding.
-    Clang marches in with a very small hammer.
-      Clang strikes anything that shines, to hear it ring. Always.
-      Clang has the evening shift: all floors.
+    > carry carpetbag 2
+    Mrs Plumb carries the carpetbag to the second floor.
+    Orders left: 2.
 
-    > ring
-    Ding.
-    Rummage lets herself out of a parcel that came on Tuesday.
-      Rummage unwraps anything bagged, and it comes out shiny. Always.
-      Rummage has the evening shift: all floors.
+    > undo
+    Taken back: the order for the carpetbag.
+    Orders left: 3.
 
-    > ring
-    Ding.
-    Sump climbs out of a drain and bows.
-      Sump carries whatever is wet downstairs. Always.
-      Sump has the evening shift: all floors.
+    > undo
+    Taken back: Miss Vole's booking.
+    Orders left: 3.
 
-    > ring
-    Ding.
-    Suds rises from the laundry chute, pink to the elbows.
-      Suds washes anything dusty. Always.
-      Suds has the evening shift: all floors.
+    > trace carpetbag
+    TRACE OF THE CARPETBAG
+      day 1              Its owner leaves it in the lobby, dusty.
+      day 1              Mrs Plumb carries it to the attic.
+      day 2              The roof leaks on it.
+    It's now in the attic, and wet.
 
-    > ring
-    Ding.
-    Crumpet steps out of the fireplace, gently steaming.
-      Crumpet warms whatever is wet. Always.
-      Crumpet has the evening shift: all floors.
+    > look
+    DAY 6
+    This week's profit: -2 of the 200 for five stars, with 2 nights to go.
+    Till: 28 crowns. Porters: 1. Orders left: 3.
+      attic   wet stuffed moose, wet carpetbag (a bag)
+      third   shiny suit of armour
+      second  dusty piano
+      first   shiny cat
+      lobby   dusty desk bell, wet fern
+      cellar  warm kettle
 
-    > ring
-    Ding.
-    Hush is suddenly beside you, one finger on the bell.
-      Hush puts anything that rings in a bag. Always.
-      Hush has the evening shift: all floors.
+    WAITING AT THE DESK
+      Miss Vole, a governess on the run, back for the wet carpetbag (a bag)
+        4 for my carpetbag on my floor
+        2 for no chores on my floor in the midnight shift
+      Mr Nobody, who was never here, with a shiny statuette
+        9 for my statuette bagged
+        4 for my statuette on my floor
+        2 for no chores on my floor in the dawn shift
+      Dr Frond, a botanist, with a shiny orchid
+        5 for my orchid wet
+        4 for the fern on my floor
+      Colonel Bluster, on parade tomorrow, with a wet helmet
+        9 for my helmet shiny
+        7 for at least 2 chores on my floor
+    """)
+}
 
-    > ring
-    Ding.
-    Wince tiptoes in to ask who made that dreadful noise.
-      Wince carries anything that rings downstairs. Always.
-      Wince has the evening shift: all floors.
+test "a cancellation leaves lost property where it is" {
+  check_game("""
+    > accept vole 1
+    Miss Vole takes a room on the first floor. The carpetbag is in the lobby.
 
-    > ring
-    Ding.
-    Salver glides in beneath an empty tray.
-      Salver carries anything warm upstairs. Always.
-      Salver has the evening shift: all floors.
+    > carry carpetbag attic
+    Mrs Plumb carries the carpetbag to the attic.
+    Orders left: 2.
 
-    > ring
-    Ding.
-    Magpie drops from the chandelier, jingling.
-      Magpie carries anything that shines upstairs. Always.
-      Magpie has the evening shift: all floors.
+    > night
+    NIGHT LOG, NIGHT 1
+    Nothing stirs.
 
-    > ring
-    Ding.
-    Ashby condenses out of a cough.
-      Ashby knocks out his pipe on anything warm, leaving it dusty. Always.
-      Ashby has the evening shift: all floors.
+    BREAKFAST
+    Miss Vole sighs and pays 2.
+      no  my carpetbag on my floor (it's in the attic)
+      +2  no chores on my floor in the midnight shift
 
-    > ring
-    Ding.
-    Hoist-2 unfolds himself from the dumbwaiter.
-      Hoist-2 carries any unattended bag upstairs. Always.
-      Hoist-2 has the evening shift: all floors.
+    Takings 2, breakfasts 4, wages 0: a loss of 2 crowns.
 
-    > assign hoist 2 dawn
-    Hoist has the dawn shift: second.
+    Miss Vole leaves without the carpetbag, which is in the attic.
+    The roof leaks on the carpetbag.
 
-    > assign hoist-2 midnight
-    Hoist-2 has the midnight shift: all floors.
+    DAY 2
+    This week's profit: -2 of the 200 for five stars, with 6 nights to go.
+    Till: 28 crowns. Porters: 0. Orders left: 3.
+      attic   wet stuffed moose, wet carpetbag (a bag)
+      third   shiny suit of armour
+      second  dusty piano
+      first   shiny cat
+      lobby   dusty desk bell, wet fern
+      cellar  warm kettle
 
-    > assign hoist-2 2
-    Hoist-2 has the midnight shift: second.
+    WAITING AT THE DESK
+      Madame Trill, a soprano, with a shiny hatbox (a bag)
+        4 for my hatbox on my floor
+        4 for the piano on my floor
+        5 for something ringing on my floor
+      Count Pall, homesick for his crypt, with a shiny coffin
+        9 for my coffin dusty
+        4 for my coffin on my floor
+        2 for nothing shiny on my floor
+      Professor Slow, travelling with a friend, with a dusty tortoise
+        9 for my tortoise warm
+        4 for my tortoise on my floor
+      Mr Tally, a student of inefficiency, with a bagged parcel
+        9 for my parcel handled by 4 different porters
+        7 for at least 5 chores on my floor
 
-    > staff
-    EVENING SHIFT
-      Buffle    all floors    polishes whatever is wet
-      Drizzle   all floors    waters anything that shines
-      Clang     all floors    strikes anything that shines, to hear it ring
-      Rummage   all floors    unwraps anything bagged, and it comes out shiny
-      Sump      all floors    carries whatever is wet downstairs
-      Suds      all floors    washes anything dusty
-      Crumpet   all floors    warms whatever is wet
-      Hush      all floors    puts anything that rings in a bag
-      Wince     all floors    carries anything that rings downstairs
-      Salver    all floors    carries anything warm upstairs
-      Magpie    all floors    carries anything that shines upstairs
-      Ashby     all floors    knocks out his pipe on anything warm, leaving it
-                              dusty
+    > night
+    NIGHT LOG, NIGHT 2
+    Nothing stirs.
 
-    MIDNIGHT SHIFT
-      Hoist-2   second        carries any unattended bag upstairs
+    BREAKFAST
+    Takings 0, breakfasts 0, wages 0: a profit of 0 crowns.
 
-    DAWN SHIFT
-      Hoist     second        carries any unattended bag upstairs
+    DAY 3
+    This week's profit: -2 of the 200 for five stars, with 5 nights to go.
+    Till: 28 crowns. Porters: 0. Orders left: 3.
+      attic   wet stuffed moose, wet carpetbag (a bag)
+      third   shiny suit of armour
+      second  dusty piano
+      first   shiny cat
+      lobby   dusty desk bell, wet fern
+      cellar  warm kettle
+
+    WAITING AT THE DESK
+      Judge Peruke, due in court at nine, with a wet wig
+        9 for my wig dusty
+        9 for my wig handled by 3 different porters
+      Mr Nobody, who was never here, with a shiny statuette
+        9 for my statuette bagged
+        4 for my statuette on my floor
+        2 for no chores on my floor in the dawn shift
+      Widow Moggs, who prefers animals, with a warm basket (a bag)
+        4 for my basket on my floor
+        4 for the cat on my floor
+        2 for nothing ringing on my floor
+      Canon Snore, who must not miss his train, with a dusty alarm clock
+        9 for my alarm clock ringing
+        4 for my alarm clock on my floor
+        2 for no chores on my floor in the midnight shift
+
+    > night
+    NIGHT LOG, NIGHT 3
+    Nothing stirs.
+
+    BREAKFAST
+    Takings 0, breakfasts 0, wages 0: a profit of 0 crowns.
+
+    DAY 4
+    This week's profit: -2 of the 200 for five stars, with 4 nights to go.
+    Till: 28 crowns. Porters: 0. Orders left: 3.
+      attic   wet stuffed moose, wet carpetbag (a bag)
+      third   shiny suit of armour
+      second  dusty piano
+      first   shiny cat
+      lobby   dusty desk bell, wet fern
+      cellar  warm kettle
+
+    WAITING AT THE DESK
+      Captain Brine, unable to sleep on dry land, with a dusty kitbag (a bag)
+        4 for my kitbag on my floor
+        5 for my kitbag wet
+        5 for something wet on my floor
+      Mr Ague, who feels a chill coming, with a wet satchel (a bag)
+        4 for my satchel on my floor
+        5 for something warm on my floor
+        2 for nothing wet on my floor
+      Herr Oompah, a one-man band, with a wet tuba
+        9 for my tuba ringing
+        7 for at least 4 chores on my floor
+      Old Yukon, lonely for the north, with a dusty rucksack (a bag)
+        4 for my rucksack on my floor
+        4 for the stuffed moose on my floor
+
+    > night
+    NIGHT LOG, NIGHT 4
+    Nothing stirs.
+
+    BREAKFAST
+    Takings 0, breakfasts 0, wages 0: a profit of 0 crowns.
+
+    DAY 5
+    This week's profit: -2 of the 200 for five stars, with 3 nights to go.
+    Till: 28 crowns. Porters: 0. Orders left: 3.
+      attic   wet stuffed moose, wet carpetbag (a bag)
+      third   shiny suit of armour
+      second  dusty piano
+      first   shiny cat
+      lobby   dusty desk bell, wet fern
+      cellar  warm kettle
+
+    WAITING AT THE DESK
+      Miss Quill, a novelist short of a plot, with a shiny valise (a bag)
+        9 for my valise handled by 3 different porters
+        4 for my valise on my floor
+        7 for at least 3 chores on my floor
+      Sir Errant, born too late, with a wet saddlebag (a bag)
+        4 for my saddlebag on my floor
+        4 for the suit of armour on my floor
+        5 for something shiny on my floor
+      Lady Gilt, who dresses for breakfast, with a wet tiara
+        9 for my tiara shiny
+        4 for my tiara on my floor
+        2 for nothing dusty on my floor
+      Mrs Gander, expecting a happy event, with a shiny goose egg
+        9 for my goose egg warm
+        9 for my goose egg handled by 2 different porters
+        2 for no chores on my floor in the evening shift
+
+    > night
+    NIGHT LOG, NIGHT 5
+    Nothing stirs.
+
+    BREAKFAST
+    Takings 0, breakfasts 0, wages 0: a profit of 0 crowns.
+
+    DAY 6
+    This week's profit: -2 of the 200 for five stars, with 2 nights to go.
+    Till: 28 crowns. Porters: 0. Orders left: 3.
+      attic   wet stuffed moose, wet carpetbag (a bag)
+      third   shiny suit of armour
+      second  dusty piano
+      first   shiny cat
+      lobby   dusty desk bell, wet fern
+      cellar  warm kettle
+
+    WAITING AT THE DESK
+      Miss Vole, a governess on the run, back for the wet carpetbag (a bag)
+        4 for my carpetbag on my floor
+        2 for no chores on my floor in the midnight shift
+      Mr Nobody, who was never here, with a shiny statuette
+        9 for my statuette bagged
+        4 for my statuette on my floor
+        2 for no chores on my floor in the dawn shift
+      Dr Frond, a botanist, with a shiny orchid
+        5 for my orchid wet
+        4 for the fern on my floor
+      Colonel Bluster, on parade tomorrow, with a wet helmet
+        9 for my helmet shiny
+        7 for at least 2 chores on my floor
+
+    > accept vole 2
+    Miss Vole takes a room on the second floor. The carpetbag is in the attic.
+
+    > cancel vole
+    Miss Vole's booking is cancelled.
+
+    > trace carpetbag
+    TRACE OF THE CARPETBAG
+      day 1              Its owner leaves it in the lobby, dusty.
+      day 1              Mrs Plumb carries it to the attic.
+      day 2              The roof leaks on it.
+    It's now in the attic, and wet.
+
+    > look
+    DAY 6
+    This week's profit: -2 of the 200 for five stars, with 2 nights to go.
+    Till: 28 crowns. Porters: 0. Orders left: 3.
+      attic   wet stuffed moose, wet carpetbag (a bag)
+      third   shiny suit of armour
+      second  dusty piano
+      first   shiny cat
+      lobby   dusty desk bell, wet fern
+      cellar  warm kettle
+
+    WAITING AT THE DESK
+      Miss Vole, a governess on the run, back for the wet carpetbag (a bag)
+        4 for my carpetbag on my floor
+        2 for no chores on my floor in the midnight shift
+      Mr Nobody, who was never here, with a shiny statuette
+        9 for my statuette bagged
+        4 for my statuette on my floor
+        2 for no chores on my floor in the dawn shift
+      Dr Frond, a botanist, with a shiny orchid
+        5 for my orchid wet
+        4 for the fern on my floor
+      Colonel Bluster, on parade tomorrow, with a wet helmet
+        9 for my helmet shiny
+        7 for at least 2 chores on my floor
     """)
 }
