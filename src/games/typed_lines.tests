@@ -266,3 +266,69 @@ test "a porter's name is one word, and a number that stands alone is a floor" {
       Hoist     second        carries any unattended bag upstairs
     """)
 }
+
+test "each kind of mistake has its own refusal, and costs nothing" {
+  check_game("""
+    > dance
+    Nobody here knows how to "dance". Try: help
+
+    > assign hoist dawn
+    No porter called "hoist" works here. Try: staff
+
+    > ring
+    Ding.
+    Hoist unfolds himself from the dumbwaiter.
+      Hoist carries any unattended bag upstairs. Always.
+      Hoist has the evening shift: all floors.
+
+    > assign hoist noon
+    "noon" isn't a floor or a shift. The floors are cellar, lobby, 1, 2, 3 and
+    attic. A porter can have one, a range such as lobby-2, or all. The shifts are
+    evening, midnight and dawn.
+
+    > assign hoist dawn evening
+    Write it like this: assign PORTER FLOORS SHIFT (set a porter's floors, shift or
+    both)
+
+    > carry cat roof
+    "roof" isn't a floor. The floors are cellar, lobby, 1, 2, 3 and attic.
+
+    > trace dog
+    You can't see any "dog". Try: look
+
+    > accept trill 1
+    Madame Trill isn't waiting at the desk. Try: guests
+
+    > splash fern
+    Mrs Plumb looks at the fern, and then at you. It already is.
+
+    > ring in
+    Write it like this: ring (ring for another porter, who stays forever)
+
+    > look
+    DAY 1
+    This week's profit: 0 of the 200 for five stars, with 7 nights to go.
+    Till: 30 crowns. Porters: 1. Orders left: 3.
+      attic   wet stuffed moose
+      third   shiny suit of armour
+      second  dusty piano
+      first   shiny cat
+      lobby   dusty desk bell, wet fern
+      cellar  warm kettle
+
+    WAITING AT THE DESK
+      Miss Vole, a governess on the run, with a dusty carpetbag (a bag)
+        4 for my carpetbag on my floor
+        2 for no chores on my floor in the midnight shift
+      Colonel Bluster, on parade tomorrow, with a wet helmet
+        9 for my helmet shiny
+        7 for at least 2 chores on my floor
+      Dr Frond, a botanist, with a shiny orchid
+        5 for my orchid wet
+        4 for the fern on my floor
+      Aunt Pekoe, who would kill for a cup, with a ringing teapot
+        4 for the kettle on my floor
+        5 for something warm on my floor
+        5 for my teapot wet
+    """)
+}
