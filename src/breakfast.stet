@@ -1,7 +1,8 @@
 // Tells the player what each guest found in the morning, and what the night earned.
 import ./bills { Bill, Verdict }
 import ./guide
-import ./hotel { Hotel, Outcome }
+import ./hotel { Hotel }
+import ./outcome { Outcome }
 import ./page { Page }
 import ./screens
 import ./tracing
