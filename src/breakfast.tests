@@ -61,7 +61,7 @@ fn meddle(edit hotel: Hotel, edit rng: random.Rng) {
     }
 
     if rng.below(4) == 0 {
-      hotel.cancel(guest) catch _ {}
+      _ = hotel.cancel(guest) catch _ {}
     }
   }
 }

@@ -143,10 +143,8 @@ fn obey(edit hotel: Hotel, edit page: Page, command: Command) {
       page.say("{guest.title} moves to {floor.title}.")
     }
     :cancel(guest) => {
-      orders_before = hotel.orders_left
-      hotel.cancel(guest)
+      returned = hotel.cancel(guest)
       page.say("{guest.title}'s booking is cancelled.")
-      returned = hotel.orders_left - orders_before
       if returned > 0 {
         page.say(
           "Taken back: {returned.with_noun("order", "orders")} for the {guest.belonging.label}."

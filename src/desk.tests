@@ -212,7 +212,7 @@ fn Move.make(self, edit hotel: Hotel) {
     }
     :accept(caller, floor) => hotel.accept(hotel.waiting().get(caller % 4) else :vole, floor)
     :move(booking, floor) => hotel.move(hotel.stays.get(booking % 4)?.guest else :vole, floor)
-    :cancel(booking) => hotel.cancel(hotel.stays.get(booking % 4)?.guest else :vole)
+    :cancel(booking) => _ = hotel.cancel(hotel.stays.get(booking % 4)?.guest else :vole)
     :carry(thing, floor) => _ = hotel.give_order(thing, :carry_to(floor))
     :splash(thing) => _ = hotel.give_order(thing, :splash)
     :lock(thing) => _ = hotel.give_order(thing, :lock)

@@ -40,11 +40,8 @@ pub type Hotel {
   agency: Agency,
   seed: Int,
 }
-  // No floor has more guests than rooms.
-  claim every floor: Floor { @stays.count(stay => stay.floor == floor) <= floor.rooms }
-
-  // Nobody has two rooms, and so two bills.
-  claim every guest: Guest { @stays.count(stay => stay.guest == guest) <= 1 }
+  // No floor has more guests than rooms. Nobody has two rooms, and so two bills.
+  claim fits_the_rooms(@stays)
 
   // Only a booking or an undo gives a room to a guest who has none.
   claim every method except [accept, undo] {

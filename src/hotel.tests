@@ -71,8 +71,8 @@ test "a cancellation returns the orders for a belonging that goes back out, and 
   splashed = hotel.give_order(:cat, :splash)
   _ = hotel.give_order(:carpetbag, :lock)
   before = copy hotel
-  hotel.cancel(:vole)
 
+  expect hotel.cancel(:vole) == 2
   expect hotel.stays == [] and hotel.orders_left == 2
   expect hotel.inventory.journal == [splashed]
   expect hotel.inventory.state(:carpetbag).place == :away
@@ -87,8 +87,8 @@ test "a cancellation leaves lost property, and today's orders for it, alone" {
   hotel.accept(:vole, :first)
   _ = hotel.give_order(:carpetbag, :carry_to(:lobby))
   before = copy hotel.inventory
-  hotel.cancel(:vole)
 
+  expect hotel.cancel(:vole) == 0
   expect hotel.stays == [] and hotel.orders_left == 2 and hotel.inventory == before
 }
 
@@ -102,7 +102,7 @@ test "a guest who left this morning, and is booked and cancelled, keeps their ea
   _ = hotel.pass_night()
   morning_trace = hotel.inventory.trace_of(guest.belonging)
   hotel.accept(guest, :first)
-  hotel.cancel(guest)
+  _ = hotel.cancel(guest)
 
   expect morning_trace.map(step => (step.day, step.cause is :departure)) == [(5, false), (6, true)]
   expect hotel.inventory.trace_of(guest.belonging) == morning_trace

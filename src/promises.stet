@@ -24,7 +24,7 @@ pub fn undo_reverses(hotel: Hotel, plan: Plan) -> Bool {
       :assign(name, area, shift) => _ = played.assign(name, area, shift)
       :accept(guest, floor) => played.accept(guest, floor)
       :move(guest, floor) => played.move(guest, floor)
-      :cancel(guest) => played.cancel(guest)
+      :cancel(guest) => _ = played.cancel(guest)
       :order(thing, order) => _ = played.give_order(thing, order)
     }
   } catch _ {
@@ -52,7 +52,7 @@ pub fn cancelled_guest_is_not_served(hotel: Hotel, guest: Guest) -> Bool {
   claim result
 
   var played = copy hotel
-  played.cancel(guest) catch _ { return not hotel.stays.any(stay => stay.guest == guest) }
+  _ = played.cancel(guest) catch _ { return not hotel.stays.any(stay => stay.guest == guest) }
   outcome = played.pass_night()
   outcome.bills.all(bill => bill.stay.guest != guest) and outcome.bills.size == hotel.stays.size - 1
 }
@@ -63,7 +63,7 @@ pub fn cancelling_spares(hotel: Hotel, guest: Guest, one: Thing, other: Thing) -
   claim result
 
   var played = copy hotel
-  played.cancel(guest) catch _ {}
+  _ = played.cancel(guest) catch _ {}
   before = hotel.inventory
   after = played.inventory
   proof striking_spares(before.journal, guest.belonging, hotel.day, one, other)

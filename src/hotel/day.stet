@@ -92,9 +92,9 @@ pub fn Hotel.move(edit self, guest: Guest, floor: Floor) {
 }
 
 // Sends one of tonight's guests back to the desk. If their belonging came today, it's as if it
-// never had. A trace can't start with an order, so any orders for it are struck out too, and
-// returned.
-pub fn Hotel.cancel(edit self, guest: Guest) {
+// never had. A trace can't start with an order, so any orders for it are struck out too, and the
+// player gets them back. Returns how many.
+pub fn Hotel.cancel(edit self, guest: Guest) -> Int {
   claim succeeds == (old @stays).any(stay => stay.guest == guest)
   claim if fails { identical(self, old self) }
 
@@ -104,7 +104,7 @@ pub fn Hotel.cancel(edit self, guest: Guest) {
   }
 
   // It's free, and only orders for a belonging that goes back out are returned.
-  claim @orders_left >= old @orders_left
+  claim if succeeds { result >= 0 and @orders_left == old @orders_left + result }
   claim @orders_left == old @orders_left
     or (@inventory.state(guest.belonging).place is :away and any entry in old @inventory.journal {
       entry.thing == guest.belonging and entry.day == @day and entry.cause is :order
@@ -134,15 +134,20 @@ pub fn Hotel.cancel(edit self, guest: Guest) {
 
   at = @stays.find_where(stay => stay.guest == guest) else fail Refusal.not_staying(guest)
   thing = guest.belonging
-  journal_size = @inventory.find_arrival(thing, @day) else @inventory.journal.size
-  later_steps = copy @inventory.journal[journal_size..]
-
-  @checkpoints.push(Checkpoint { ..@checkpoint(:cancellation(guest)), journal_size, later_steps })
+  checkpoint = @checkpoint(:cancellation(guest), @inventory.find_arrival(thing, @day))
+  from = checkpoint.journal_size
+  steps = checkpoint.later_steps
+  returned = steps.count(step => step.thing == thing and step.cause is :order)
   _ = @stays.remove(at)
-  @orders_left += later_steps.count(step => step.thing == thing and step.cause is :order)
-  proof cuts_at_the_arrival(@inventory.journal, journal_size, thing, @day)
-  proof inventory.strike_out(@inventory.journal[..journal_size], later_steps, thing)
-  @inventory.rewrite(journal_size, later_steps.filter(step => step.thing != thing))
+  @orders_left += returned
+
+  // The prover needs both lemmas: that these steps hold all that's to be struck out, and that
+  // striking it out leaves no gap in any trace.
+  proof cuts_at_the_arrival(@inventory.journal, from, thing, @day)
+  proof inventory.strike_out(@inventory.journal[..from], steps, thing)
+  @inventory.rewrite(from, steps.filter(step => step.thing != thing))
+  @checkpoints.push(checkpoint)
+  returned
 }
 
 // Has the housekeeper do something to a thing, and returns the journal's entry for it.

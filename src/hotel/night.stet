@@ -83,6 +83,9 @@ pub fn Hotel.pass_night(edit self) -> Outcome {
   @orders_left = orders.each_day
   @checkpoints = []
   morning.unlock_cabinets(edit @inventory, @day)
+
+  // The prover needs telling that no two guests share a belonging. Otherwise one guest's could
+  // leave from another's floor, and go unreported.
   prove every one: Guest {
     every other: Guest { one == other or one.belonging != other.belonging }
   }

@@ -21,6 +21,7 @@ proof fn cuts_at_the_arrival(journal: [Entry], from: Size, thing: Thing, day: In
       + later.count(step => step.thing == thing and step.cause is :order)
     == rulebook.orders_on(day, journal)
 
+  // The prover needs these steps to see that filtering the whole journal leaves `earlier` alone.
   if from < journal.size {
     prove state_after(earlier, thing).place is :away
     prove inventory.size_at_last_step(earlier, thing) <= from

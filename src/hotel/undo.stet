@@ -15,16 +15,21 @@ data Checkpoint {
   decision: Decision,
   stays: List<Stay>,
   orders_left: Int,
-  journal_size: Size,             // The decision left this much of the journal alone.
-  later_steps: List<Entry> = [],  // The rest of it, which only a cancellation rewrites.
+  journal_size: Size,        // The decision left this much of the journal alone.
+  later_steps: List<Entry>,  // The rest of it, which only a cancellation rewrites.
 }
 
-fn Hotel.checkpoint(self, take decision: Decision) -> Checkpoint {
+// Most decisions only add to the journal. One that rewrites it says from which position.
+fn Hotel.checkpoint(self, take decision: Decision, rewrites_from: Size? = none) -> Checkpoint {
+  proved require if rewrites_from is some(at) { at <= @inventory.journal.size }
+
+  journal_size = rewrites_from else @inventory.journal.size
   Checkpoint {
     decision,
     stays: @stays,
     orders_left: @orders_left,
-    journal_size: @inventory.journal.size,
+    journal_size,
+    later_steps: @inventory.journal[journal_size..],
   }
 }
 
