@@ -5,12 +5,14 @@ import ./commands { Command, Misread }
 import ./fates
 import ./hotel { Decision, Hotel, Refusal }
 import ./manual
+import ./news
 import ./night_log
 import ./orders { Objection }
 import ./page { Page }
 import ./screens
 import ./teacup
 import ./tracing
+import ./weekly_review
 
 pub data Reply { lines: List<Text>, ends_game: Bool = false }
 
@@ -167,7 +169,8 @@ fn obey(edit hotel: Hotel, edit page: Page, command: Command) {
       outcome = hotel.pass_night()
       night_log.write(edit page, outcome.night)
       breakfast.write(edit page, outcome)
-      breakfast.write_news(edit page, outcome, hotel)
+      news.write(edit page, outcome, hotel)
+      if outcome.reviewed_profit is some(profit) { weekly_review.write(edit page, profit) }
       screens.look(edit page, hotel)
     }
     :trace(thing) => tracing.write(edit page, hotel, thing)

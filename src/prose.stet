@@ -18,3 +18,7 @@ pub fn times(count: Int) -> Text {
     else => "{count} times"
   }
 }
+
+pub fn profit_or_loss(profit: Int) -> Text {
+  "a {if profit < 0 { "loss" } else { "profit" }} of {profit.abs().with_noun("crown", "crowns")}"
+}
