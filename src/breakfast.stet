@@ -12,26 +12,10 @@ pub fn write(edit page: Page, outcome: Outcome) {
   write_takings(edit page, outcome)
 }
 
-fn write_takings(edit page: Page, outcome: Outcome) {
+pub fn write_takings(edit page: Page, outcome: Outcome) {
   page.say(
     "Takings {outcome.takings()}, breakfasts {outcome.breakfasts()}, wages {outcome.wages()}: {prose.profit_or_loss(outcome.profit())}."
   )
-}
-
-pub const teacup_line: Str = "Mrs Plumb peers into her teacup."
-
-pub fn write_prophecy(edit page: Page, foretold: Outcome) {
-  page.say(teacup_line)
-  if foretold.bills.is_empty() {
-    page.say("\"I see no guests,\" she says, \"because you haven't accepted any.\"")
-  }
-
-  for bill in foretold.bills {
-    page.say("{bill.stay.guest.title} would pay {bill.total}.")
-    write_verdicts(edit page, bill)
-  }
-
-  write_takings(edit page, foretold)
 }
 
 fn write_bill(edit page: Page, bill: Bill) {
@@ -47,7 +31,7 @@ fn mood(bill: Bill) -> Text {
   if bill.total == 0 { "eats, glares and pays nothing" } else { "sighs and pays {bill.total}" }
 }
 
-fn write_verdicts(edit page: Page, bill: Bill) {
+pub fn write_verdicts(edit page: Page, bill: Bill) {
   for verdict in bill.verdicts {
     mark = if verdict.is_met { "+{bills.fee(verdict.need)}" } else { "no" }
     page.item("  {mark}  ", "{screens.need_text(bill.stay.guest, verdict.need)}{aside(verdict)}")

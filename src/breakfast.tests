@@ -1,5 +1,6 @@
 import random
 import ./drawing
+import ./foretelling_page
 import ./hotel { Hotel }
 import ./house { Floor, Shift }
 import ./inventory { Entry }
@@ -89,10 +90,10 @@ test "in any game, breakfast goes by the needs as they're worded, and by what wa
     outcome = hotel.pass_night()
     expect foretold == outcome
 
-    var served = Page.new(), whole_prophecy = Page.new()
+    var served = Page.new(), all_foretold = Page.new()
     write(edit served, outcome)
-    write_prophecy(edit whole_prophecy, foretold)
-    expect whole_prophecy.lines.last() == served.lines.last()
+    foretelling_page.write_bills(edit all_foretold, foretold)
+    expect all_foretold.lines.last() == served.lines.last()
 
     for chore in outcome.night.chores { states[chore.thing] = chore.after }
     for bill in outcome.bills {
@@ -118,10 +119,10 @@ test "in any game, breakfast goes by the needs as they're worded, and by what wa
 
       expect page.lines[0].starts_with(guest.title) and page.lines[0].ends_with(" pays {pays}.")
 
-      var prophecy = Page.new()
-      write_prophecy(edit prophecy, Outcome { ..foretold, bills: [bill] })
-      expect prophecy.lines[1] == "{guest.title} would pay {fees + tip}."
-      expect prophecy.lines[2..prophecy.lines.size - 1] == page.lines[1..]
+      var one_foretold = Page.new()
+      foretelling_page.write_bills(edit one_foretold, Outcome { ..foretold, bills: [bill] })
+      expect one_foretold.lines[1] == "{guest.title} would pay {fees + tip}."
+      expect one_foretold.lines[2..one_foretold.lines.size - 1] == page.lines[1..]
     }
   }
 }

@@ -2,7 +2,8 @@
 import printf
 import ./breakfast
 import ./commands { Command, Misread }
-import ./fates
+import ./foretelling
+import ./foretelling_page
 import ./hotel { Decision, Hotel, Refusal }
 import ./manual
 import ./news
@@ -10,7 +11,6 @@ import ./night_log
 import ./orders { Objection }
 import ./page { Page }
 import ./screens
-import ./teacup
 import ./tracing
 import ./weekly_review
 
@@ -93,7 +93,7 @@ fn obey(edit hotel: Hotel, edit page: Page, command: Command) {
 
   claim before Hotel.undo(given) { identical(given, old hotel) }
   claim before Hotel.foretell(given) { identical(given, old hotel) }
-  claim before fates.foretell(given, thing) {
+  claim before foretelling.of_thing(given, thing) {
     identical(given, old hotel) and command == :foretell(thing)
   }
 
@@ -110,7 +110,7 @@ fn obey(edit hotel: Hotel, edit page: Page, command: Command) {
       or Hotel.cancel failed
       or Hotel.give_order failed
       or Hotel.undo failed
-      or fates.foretell failed
+      or foretelling.of_thing failed
   }
 
   claim if succeeds {
@@ -163,8 +163,9 @@ fn obey(edit hotel: Hotel, edit page: Page, command: Command) {
       page.say("Taken back: {decision_text(hotel.undo())}.")
       page.say(screens.orders_left(hotel))
     }
-    :foretell(none) => breakfast.write_prophecy(edit page, hotel.foretell())
-    :foretell(some(thing)) => teacup.write(edit page, fates.foretell(hotel, thing))
+    :foretell(none) => foretelling_page.write_bills(edit page, hotel.foretell())
+    :foretell(some(thing)) =>
+      foretelling_page.write_thing(edit page, foretelling.of_thing(hotel, thing))
     :night => {
       outcome = hotel.pass_night()
       night_log.write(edit page, outcome.night)

@@ -1,7 +1,7 @@
 import random
 import ./chores
 import ./drawing
-import ./fates
+import ./foretelling
 import ./hotel { Hotel }
 import ./house { Area }
 import ./inventory { Entry }
@@ -10,7 +10,7 @@ import ./things { State }
 
 fn foretold_lines(hotel: Hotel, thing: Thing) -> List<Text> {
   var page = Page.new()
-  write(edit page, fates.foretell(hotel, thing))
+  write_thing(edit page, foretelling.of_thing(hotel, thing))
   page.lines
 }
 

@@ -1,4 +1,4 @@
-// What tonight would do to one thing, and why its chain of work would stop where it does.
+// Foretells what tonight would do to one thing, and why its chain of work would stop where it does.
 import ./chores { Night }
 import ./hotel { Hotel }
 import ./house { Floor, Shift, whole_house }
@@ -13,14 +13,14 @@ pub type Excuse = other_floors | shift_over | out_of_actions
 
 pub data Bystander { id: Size, excuse: Excuse }
 
-pub data Fate {
+pub data Foretelling {
   night: Night,
   chain: List<Entry>,
   end: State,  // As the dawn shift leaves it, before the morning changes anything.
   bystanders: List<Bystander>,
 }
 
-pub fn foretell(hotel: Hotel, thing: Thing) -> Fate {
+pub fn of_thing(hotel: Hotel, thing: Thing) -> Foretelling {
   claim succeeds == (hotel.inventory.state(thing).place is not :away)
   claim if succeeds {
     result.night == hotel.foretell().night
@@ -44,7 +44,7 @@ pub fn foretell(hotel: Hotel, thing: Thing) -> Fate {
   chain = night.chores.filter(chore => chore.thing == thing)
   end = chain.last()?.after else start
   proof ends_as_last_handled(hotel.inventory.journal, night.chores, thing)
-  Fate { night, chain, end, bystanders: bystanders_of(thing, end, chain.last(), night) }
+  Foretelling { night, chain, end, bystanders: bystanders_of(thing, end, chain.last(), night) }
 }
 
 fn bystanders_of(thing: Thing, end: State, last_chore: Entry?, night: Night) -> List<Bystander> {
