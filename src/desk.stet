@@ -1,15 +1,17 @@
-// Answers each line that the player types.
+// Answers each line that the player types: hands its command to the hotel, and has the result put
+// into words by another module.
 import printf
 import ./breakfast
 import ./commands { Command, Misread }
 import ./foretelling
 import ./foretelling_page
-import ./hotel { Decision, Hotel, Refusal }
+import ./hotel { Hotel, Refusal }
 import ./manual
 import ./news
 import ./night_log
 import ./orders { Objection }
 import ./page { Page }
+import ./replies
 import ./screens
 import ./tracing
 import ./weekly_review
@@ -34,9 +36,9 @@ pub fn answer(edit hotel: Hotel, line: Str) -> Reply {
     }
   } catch failure {
     message = match failure {
-      Misread(misread) => misread_message(misread)
-      Refusal(refusal) => refusal_message(refusal)
-      Objection(objection) => objection_message(objection)
+      Misread(misread) => replies.misread_message(misread)
+      Refusal(refusal) => replies.refusal_message(refusal)
+      Objection(objection) => replies.objection_message(objection)
     }
 
     // A message may quote the player's own words.
@@ -129,39 +131,29 @@ fn obey(edit hotel: Hotel, edit page: Page, command: Command) {
 
   match command {
     :look => screens.look(edit page, hotel)
-    :ring => {
-      page.say("Ding.")
-      screens.arrival(edit page, hotel.ring())
-    }
+    :ring => replies.to_ring(edit page, hotel.ring())
     :staff => screens.staff(edit page, hotel)
-    :assign(name, area, shift) => page.say(screens.posting(hotel.assign(name, area, shift)))
+    :assign(name, area, shift) => replies.to_assign(edit page, hotel.assign(name, area, shift))
     :guests => screens.guest_list(edit page, hotel)
     :accept(guest, floor) => {
       hotel.accept(guest, floor)
-      screens.check_in(edit page, hotel, guest, floor)
+      replies.to_accept(edit page, hotel, guest, floor)
     }
     :move(guest, floor) => {
       hotel.move(guest, floor)
-      page.say("{guest.title} moves to {floor.title}.")
+      replies.to_move(edit page, guest, floor)
     }
     :cancel(guest) => {
-      returned = hotel.cancel(guest)
-      page.say("{guest.title}'s booking is cancelled.")
-      if returned > 0 {
-        page.say(
-          "Taken back: {returned.with_noun("order", "orders")} for the {guest.belonging.label}."
-        )
-        page.say(screens.orders_left(hotel))
-      }
+      orders_returned = hotel.cancel(guest)
+      replies.to_cancel(edit page, hotel, guest, orders_returned)
     }
     :order(thing, order) => {
       entry = hotel.give_order(thing, order)
-      page.say(tracing.order_text(entry, "the {thing.label}"))
-      page.say(screens.orders_left(hotel))
+      replies.to_order(edit page, hotel, entry)
     }
     :undo => {
-      page.say("Taken back: {decision_text(hotel.undo())}.")
-      page.say(screens.orders_left(hotel))
+      decision = hotel.undo()
+      replies.to_undo(edit page, hotel, decision)
     }
     :foretell(none) => foretelling_page.write_bills(edit page, hotel.foretell())
     :foretell(some(thing)) =>
@@ -177,49 +169,6 @@ fn obey(edit hotel: Hotel, edit page: Page, command: Command) {
     :trace(thing) => tracing.write(edit page, hotel, thing)
     :rules => manual.rules(edit page)
     :help => manual.help(edit page)
-    :quit => page.say("You slip out by the kitchen. Behind you, the work goes on.")
-  }
-}
-
-fn decision_text(decision: Decision) -> Text {
-  match decision {
-    :assignment(_, porter) => "{porter.name}'s assignment"
-    :booking(guest) => "{guest.title}'s booking"
-    :move(guest) => "{guest.title}'s move"
-    :cancellation(guest) => "{guest.title}'s cancellation"
-    :order(thing) => "the order for the {thing.label}"
-  }
-}
-
-fn misread_message(misread: Misread) -> Text {
-  match misread {
-    :unknown_command(word) => "Nobody here knows how to \"{word}\". Try: help"
-    :usage(verb) => "Write it like this: {verb.usage()} ({verb.summary})"
-    :unnamed_shift => "Which shift? The shifts are evening, midnight and dawn."
-    :not_a_posting(word) => "\"{word}\" isn't a floor or a shift. {manual.postings}"
-    :not_a_floor(word) =>
-      "\"{word}\" isn't a floor. The floors are cellar, lobby, 1, 2, 3 and attic."
-    :not_a_guest(word) => "You don't know anyone called \"{word}\". Try: guests"
-    :not_a_thing(word) => "You can't see any \"{word}\". Try: look"
-  }
-}
-
-fn refusal_message(refusal: Refusal) -> Text {
-  match refusal {
-    :no_such_porter(name) => "No porter called \"{name}\" works here. Try: staff"
-    :not_at_desk(guest) => "{guest.title} isn't waiting at the desk. Try: guests"
-    :not_staying(guest) => "{guest.title} has no room tonight. Try: guests"
-    :already_there(guest, floor) => "{guest.title} is already {floor.location()}."
-    :no_orders_left => "Mrs Plumb has had her orders for today, and has put her feet up."
-    :nothing_to_undo => "There's nothing to take back today."
-    :no_room(floor) =>
-      "There's no free room {floor.location()}. Floors 1, 2 and 3 have two rooms each."
-  }
-}
-
-fn objection_message(objection: Objection) -> Text {
-  match objection {
-    :not_here(thing) => "The {thing.label} isn't in the hotel."
-    :already_done(thing) => "Mrs Plumb looks at the {thing.label}, and then at you. It already is."
+    :quit => replies.to_quit(edit page)
   }
 }

@@ -5,7 +5,7 @@ import ./guests { Guest }
 import ./house { Area, Floor, Shift }
 import ./things { Thing }
 
-fn replies(edit hotel: Hotel, lines: [Str]) -> Text {
+fn answers(edit hotel: Hotel, lines: [Str]) -> Text {
   var said = ""
   for line in lines { said += answer(edit hotel, line).lines.join("\n") }
   said
@@ -14,21 +14,21 @@ fn replies(edit hotel: Hotel, lines: [Str]) -> Text {
 test "the opening's advice earns a tip" {
   var hotel = Hotel.new(1)
   expect greet(hotel).join(" ").contains(`try "ring", then "accept vole 1", then "night"`)
-  expect replies(edit hotel, ["ring", "accept vole 1", "night"]).contains("Miss Vole is enchanted")
+  expect answers(edit hotel, ["ring", "accept vole 1", "night"]).contains("Miss Vole is enchanted")
 }
 
 test "the README's advice gives Buffle the last word" {
   var hotel = Hotel.new(7)
-  _ = replies(edit hotel, ["ring", "ring", "ring", "accept vole 1", "accept bluster 2"])
-  expect replies(edit hotel, ["assign buffle dawn"]) == "Buffle has the dawn shift: all floors.\n"
-  expect replies(edit hotel, ["night"]).contains("+9  my helmet shiny")
+  _ = answers(edit hotel, ["ring", "ring", "ring", "accept vole 1", "accept bluster 2"])
+  expect answers(edit hotel, ["assign buffle dawn"]) == "Buffle has the dawn shift: all floors.\n"
+  expect answers(edit hotel, ["night"]).contains("+9  my helmet shiny")
 }
 
 test "help lists every command, and the rules give the limits" {
   var hotel = Hotel.new(1)
   verb = each(Verb.all)
-  expect replies(edit hotel, ["help"]).contains("\n  {verb.usage()} ")
-  expect replies(edit hotel, ["rules"]).contains("3 orders a day: carry, splash or lock.")
+  expect answers(edit hotel, ["help"]).contains("\n  {verb.usage()} ")
+  expect answers(edit hotel, ["rules"]).contains("3 orders a day: carry, splash or lock.")
 }
 
 fn unwrapped(text: Str) -> Text { text.words().list().join(" ") }
@@ -38,21 +38,21 @@ test "a refusal describes its command in the same words as help" {
   verb = each(Verb.all.filter(each => each is not :help))  // Nothing after `help` is refused.
 
   // Each row of help starts two spaces in, and wraps further in than that.
-  rows = replies(edit hotel, ["help"]).replace("\n   ", " ").lines().map(row => unwrapped(row))
+  rows = answers(edit hotel, ["help"]).replace("\n   ", " ").lines().map(row => unwrapped(row))
   [description] = rows.filter_map(row => row.strip_prefix("{verb.usage()} "))
     else panic("help should have one row for {verb.name}")
 
-  expect unwrapped(replies(edit hotel, ["{verb.name} 1 2 3 1"]))
+  expect unwrapped(answers(edit hotel, ["{verb.name} 1 2 3 1"]))
     == "Write it like this: {verb.usage()} ({description})"
 }
 
 test "help and the rules tell of cancelling, and of undoing it" {
   var hotel = Hotel.new(1)
-  expect replies(edit hotel, ["help"]).contains(
+  expect answers(edit hotel, ["help"]).contains(
     "give a guest another room\n  cancel GUEST                send a guest back to the desk\n"
   )
 
-  words = replies(edit hotel, ["help", "rules"]).words().list().join(" ")
+  words = answers(edit hotel, ["help", "rules"]).words().list().join(" ")
   expect words.contains("undo take back an assignment, booking, move, cancellation or order")
   expect words.contains("Cancelling a booking is free")
   expect words.contains("undo today's assignments, bookings, moves, cancellations and orders")
@@ -60,8 +60,8 @@ test "help and the rules tell of cancelling, and of undoing it" {
 
 test "foretelling needs no order, and ends with the takings even if there are no guests" {
   var hotel = Hotel.new(7)
-  _ = replies(edit hotel, ["ring", "lock cat", "lock fern", "lock piano"])
-  expect replies(edit hotel, ["foretell"]) == """
+  _ = answers(edit hotel, ["ring", "lock cat", "lock fern", "lock piano"])
+  expect answers(edit hotel, ["foretell"]) == """
     Mrs Plumb peers into her teacup.
     "I see no guests," she says, "because you haven't accepted any."
     Takings 0, breakfasts 0, wages 1: a loss of 1 crown.
@@ -99,10 +99,10 @@ test "a line that's refused gets a reason, and changes nothing" {
     ("floors", "Nobody here knows how to \"floors\"."),
   )
   var hotel = Hotel.new(1)
-  before = replies(edit hotel, ["look"])
+  before = answers(edit hotel, ["look"])
 
-  expect replies(edit hotel, [line]).contains(reason)
-  expect replies(edit hotel, ["look"]) == before
+  expect answers(edit hotel, [line]).contains(reason)
+  expect answers(edit hotel, ["look"]) == before
 }
 
 test "a move is answered with the first refusal that applies, if any" {
@@ -114,8 +114,8 @@ test "a move is answered with the first refusal that applies, if any" {
     ("move vole 2", "Miss Vole moves to the second floor.\n"),
   )
   var hotel = Hotel.new(7)
-  _ = replies(edit hotel, ["accept vole 1", "accept bluster 1", "accept pekoe 2"])
-  expect replies(edit hotel, [line]).starts_with(reply)
+  _ = answers(edit hotel, ["accept vole 1", "accept bluster 1", "accept pekoe 2"])
+  expect answers(edit hotel, [line]).starts_with(reply)
 }
 
 test "every porter answers to their own name, and nobody else does" (seed: Int) {
@@ -290,7 +290,7 @@ test "after an undo, the hotel is as if that line had never been typed" (seed: I
       var replayed = copy morning
       for kept in standing { _ = answer(edit replayed, kept) }
 
-      expect replies(edit hotel, [line]) == match name {
+      expect answers(edit hotel, [line]) == match name {
         some(words) => "Taken back: {words}.\nOrders left: {replayed.orders_left}.\n"
         none => "There's nothing to take back today.\n"
       }
@@ -330,7 +330,7 @@ test "after a cancellation, the hotel is as if that guest had never been booked"
 
       expect hotel.stays == replayed.stays and hotel.porters == replayed.porters
       expect hotel.inventory == replayed.inventory
-      expect replies(edit hotel, ["look"]) == replies(edit replayed, ["look"])
+      expect answers(edit hotel, ["look"]) == answers(edit replayed, ["look"])
     }
 
     _ = hotel.pass_night()
@@ -352,7 +352,7 @@ test "whenever a line changes how many orders are left, its reply gives the new 
     }
 
     before = copy hotel
-    reply = replies(edit hotel, [move.line(hotel)])
+    reply = answers(edit hotel, [move.line(hotel)])
     count = "Orders left: {hotel.orders_left}.\n"
     expect hotel.orders_left == before.orders_left or reply.contains(count)
     expect reply.count("Orders left") == reply.count(count)

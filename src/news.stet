@@ -2,7 +2,7 @@
 import ./hotel { Hotel }
 import ./outcome { Outcome }
 import ./page { Page }
-import ./screens
+import ./replies
 import ./tracing
 
 pub fn write(edit page: Page, outcome: Outcome, hotel: Hotel) {
@@ -27,6 +27,6 @@ pub fn write(edit page: Page, outcome: Outcome, hotel: Hotel) {
   if outcome.summoned is some(porter) {
     page.gap()
     page.say("The desk bell rang in the night. It doesn't care who rings it.")
-    screens.arrival(edit page, porter)
+    replies.introduce(edit page, porter)
   }
 }

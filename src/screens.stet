@@ -1,11 +1,10 @@
-// The pages that the player can ask to see.
+// The pages that show the hotel as it stands: the map, the guests and the staff list.
 import ./bills
 import ./guests { Guest, Need }
 import ./guide
 import ./hotel { Hotel }
 import ./house { Floor, Shift }
 import ./page { Page }
-import ./porters { Porter }
 import ./things { Thing }
 
 pub fn look(edit page: Page, hotel: Hotel) {
@@ -77,12 +76,6 @@ pub fn need_text(guest: Guest, need: Need) -> Text {
   }
 }
 
-pub fn check_in(edit page: Page, hotel: Hotel, guest: Guest, floor: Floor) {
-  page.say(
-    "{guest.title} takes a room {floor.location()}. The {guest.belonging.label} is {hotel.inventory.state(guest.belonging).place.location()}."
-  )
-}
-
 pub fn staff(edit page: Page, hotel: Hotel) {
   if hotel.porters.is_empty() { page.say("You have no porters. There is, however, a bell.") }
   for shift in Shift.all {
@@ -95,14 +88,4 @@ pub fn staff(edit page: Page, hotel: Hotel) {
       )
     }
   }
-}
-
-pub fn arrival(edit page: Page, porter: Porter) {
-  page.say("{porter.name} {porter.habit.entrance}.")
-  page.item("  ", "{porter.name} {porter.habit.statement}. Always.")
-  page.item("  ", posting(porter))
-}
-
-pub fn posting(porter: Porter) -> Text {
-  "{porter.name} has the {porter.shift.name} shift: {porter.area.title()}."
 }

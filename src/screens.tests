@@ -3,7 +3,7 @@ import random
 import ./drawing
 import ./guests { Stay }
 import ./house { Area, whole_house }
-import ./porters { Habit }
+import ./porters { Habit, Porter }
 import ./things { Condition, State }
 
 // Joins each wrapped item's rows, which are indented further than any item is.
