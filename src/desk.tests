@@ -3,6 +3,7 @@ import ./commands { Verb }
 import ./drawing { draw }
 import ./guests { Guest }
 import ./house { Area, Floor, Shift }
+import ./reading
 import ./things { Thing }
 
 fn answers(edit hotel: Hotel, lines: [Str]) -> Text {
@@ -31,19 +32,16 @@ test "help lists every command, and the rules give the limits" {
   expect answers(edit hotel, ["rules"]).contains("3 orders a day: carry, splash or lock.")
 }
 
-fn unwrapped(text: Str) -> Text { text.words().list().join(" ") }
-
 test "a refusal describes its command in the same words as help" {
   var hotel = Hotel.new(1)
   verb = each(Verb.all.filter(each => each is not :help))  // Nothing after `help` is refused.
 
-  // Each row of help starts two spaces in, and wraps further in than that.
-  rows = answers(edit hotel, ["help"]).replace("\n   ", " ").lines().map(row => unwrapped(row))
+  rows = reading.items(answer(edit hotel, "help").lines)
   [description] = rows.filter_map(row => row.strip_prefix("{verb.usage()} "))
     else panic("help should have one row for {verb.name}")
 
-  expect unwrapped(answers(edit hotel, ["{verb.name} 1 2 3 1"]))
-    == "Write it like this: {verb.usage()} ({description})"
+  expect reading.unwrapped(answer(edit hotel, "{verb.name} 1 2 3 1").lines)
+    == ["Write it like this: {verb.usage()} ({description.trim()})", ""]
 }
 
 test "help and the rules tell of cancelling, and of undoing it" {
@@ -185,20 +183,10 @@ test "in any game, the map shows each thing once, on the floor where its trace e
     }
   }
 
-  // The map starts after three lines of heading, and ends at the first gap.
-  page = answer(edit hotel, "look").lines
-  var floor = Floor.attic, shown = List<(Thing, Floor)>()
-  for row in page[3..page.find("") else panic("a reply ends with a gap")] {
-    for word in row.replace(",", "").words() {
-      floor = Floor.from_name(word) else floor
-      if Thing.from_name(word) is some(thing) { shown.push((thing, floor)) }
-    }
-  }
-
+  shown = reading.map_in(answer(edit hotel, "look").lines)
   for thing in Thing.all {
-    place = hotel.inventory.trace_of(thing).last()?.after.place else thing.first_place
-    expect shown.filter(each => each.0 == thing)
-      == if place.floor() is some(only) { [(thing, only)] } else { [] }
+    end = hotel.inventory.trace_of(thing).last()?.after else thing.first_state()
+    expect shown.states_of(thing) == if end.place is :away { [] } else { [end] }
   }
 }
 

@@ -101,7 +101,7 @@ fn checked_reasons(seed: Int) -> List<Text> {
       lines = foretold_lines(at_bedtime, thing)
       expect lines[0] == "Mrs Plumb peers into her teacup." and lines[1..1 + told.size] == told
       expect lines[1 + told.size] == "It would end up {end.condition.name}, {end.place.location()}."
-      expect reading.sentences(lines[2 + told.size..]) == reasons
+      expect reading.unwrapped(lines[2 + told.size..]) == reasons
       given.append(reasons)
     }
   }

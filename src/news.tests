@@ -73,7 +73,7 @@ test "in any game, the news tells of all that's left behind, sent on or changed,
     // A new porter has a paragraph of their own.
     var page = Page.new()
     write(edit page, Outcome { ..outcome, summoned: none }, hotel)
-    news = reading.sentences(page.lines)
+    news = reading.unwrapped(page.lines)
     expect news.first_items(left.size + sent.size) == left + sent
     weather = news[left.size + sent.size..]
     expect weather.size == changed.size

@@ -222,7 +222,7 @@ fn checked_chains(night: Night) -> List<List<Text>> {
   expect page.lines[0] == "NIGHT LOG, NIGHT {night.day}"
   expect page.lines.has("Nothing stirs.") == night.chores.is_empty()
 
-  lines = reading.sentences(page.lines[1..])
+  lines = reading.unwrapped(page.lines[1..])
   var paragraphs = lines.split_where(line => line.is_empty()).map(paragraph => copy paragraph)
   roll_call = paragraphs.pop() else panic("there's always a last part")
   expect read_names(roll_call, "Out of actions:") == names_of_those_who_did(4, night)

@@ -60,7 +60,7 @@ test "carrying a locked thing is traced as letting it out, and as a move only if
   for order in [orders.Order.lock, :carry_to(floor)] { _ = hotel.give_order(:cat, order) }
   write(edit page, hotel, :cat)
 
-  expect reading.sentences(page.lines[1..])[2] == "  day 1              {step}"
+  expect reading.unwrapped(page.lines[1..])[2] == "  day 1              {step}"
 }
 
 // Returns how a step that isn't a porter's says that a thing was left.
@@ -125,7 +125,7 @@ test "in any game, a printed trace leads to the thing, by the same chores as the
   for thing in Thing.all {
     var page = Page.new(), state = thing.first_state(), told = List<Entry>()
     write(edit page, hotel, thing)
-    for line in reading.sentences(page.lines[1..]) {
+    for line in reading.unwrapped(page.lines[1..]) {
       words = line.words().list()
       match words[..] {
         ["day", ..] => state = after_event(words[2..].join(" "), state)
