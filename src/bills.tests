@@ -1,17 +1,9 @@
 import ./guests { Guest }
+import ./placing { inventory_with }
 import ./things { State }
 
 fn Bill.met(self) -> List<Need> {
   @verdicts.filter(verdict => verdict.is_met).map(verdict => verdict.need)
-}
-
-fn with_states(states: [(Thing, Floor, Condition)]) -> Inventory {
-  var inventory = Inventory.new()
-  for (thing, floor, condition) in states {
-    _ = inventory.record(1, :arrival, thing, State { place: :on(floor), condition })
-  }
-
-  inventory
 }
 
 fn carried(
@@ -32,7 +24,7 @@ fn carried(
 }
 
 fn on_second(guest: Guest, states: [(Thing, Floor, Condition)], chores: [Entry] = []) -> Bill {
-  bill_for(Stay { guest, floor: :second }, with_states(states), chores)
+  bill_for(Stay { guest, floor: :second }, inventory_with(states), chores)
 }
 
 test "a guest pays for each need that was met, and tips if they all were" {

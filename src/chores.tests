@@ -1,20 +1,12 @@
 import ./house { Area }
+import ./placing { inventory_with }
 
 fn porter(habit: Habit, low: Floor, high: Floor, shift: Shift = :evening) -> Porter {
   Porter { name: habit.surname, habit, area: Area { low, high }, shift }
 }
 
-fn with_in_lobby(things: [(Thing, Condition)]) -> Inventory {
-  var inventory = Inventory.new()
-  for (thing, condition) in things {
-    _ = inventory.record(1, :arrival, thing, State { place: :on(:lobby), condition })
-  }
-
-  inventory
-}
-
 test "a bag goes up a flight at a time, until it reaches its owner" {
-  var inventory = with_in_lobby([(:carpetbag, :dusty)])
+  var inventory = inventory_with([(:carpetbag, :lobby, :dusty)])
   stays = [Stay { guest: :vole, floor: :second }]
   done = work_shift(edit inventory, [porter(:carry_bags, :cellar, :attic)], stays, 1, :evening)
 
@@ -23,14 +15,14 @@ test "a bag goes up a flight at a time, until it reaches its owner" {
 
 test "a bag that nobody attends is left just above the porter's area, or in the attic" {
   (top, ends_on) = each((Floor.first, Floor.second), (Floor.attic, Floor.attic))
-  var inventory = with_in_lobby([(:tuba, :bagged)])
+  var inventory = inventory_with([(:tuba, :lobby, :bagged)])
   _ = work_shift(edit inventory, [porter(:carry_bags, :lobby, top)], [], 1, :evening)
 
   expect inventory.state(:tuba).place == :on(ends_on)
 }
 
 test "a circular chore ends when the actions run out" {
-  var inventory = with_in_lobby([(:helmet, :wet)])
+  var inventory = inventory_with([(:helmet, :lobby, :wet)])
   porters = [porter(:polish_wet, :lobby, :lobby), porter(:water_shiny, :lobby, :lobby)]
   done = work_shift(edit inventory, porters, [], 1, :evening)
 
@@ -49,14 +41,15 @@ test "a porter who had nothing to do is set off by one who comes later" {
 }
 
 test "a porter starts with what was disturbed last" {
-  var inventory = with_in_lobby([(:wig, :wet), (:helmet, :wet), (:tuba, :wet)])
+  var inventory =
+    inventory_with([(:wig, :lobby, :wet), (:helmet, :lobby, :wet), (:tuba, :lobby, :wet)])
   done = work_shift(edit inventory, [porter(:polish_wet, :lobby, :lobby)], [], 1, :evening)
 
   expect done.map(entry => entry.thing) == [Thing.tuba, :helmet, :wig, :fern]
 }
 
 test "a porter ignores other floors and other shifts" {
-  var inventory = with_in_lobby([(:helmet, :wet)])
+  var inventory = inventory_with([(:helmet, :lobby, :wet)])
   porters = [porter(:polish_wet, :first, :third), porter(:polish_wet, :lobby, :lobby, :dawn)]
 
   expect work_shift(edit inventory, porters, [], 1, :evening) == []
