@@ -1,10 +1,11 @@
 import random
 import ./commands { Verb }
-import ./drawing { draw }
+import ./drawing { draw, likely_line }
 import ./guests { Guest }
-import ./house { Area, Floor, Shift }
+import ./house { Area }
 import ./reading
 import ./things { Thing }
+import ./typing { Line }
 
 fn answers(edit hotel: Hotel, lines: [Str]) -> Text {
   var said = ""
@@ -128,58 +129,20 @@ test "every porter answers to their own name, and nobody else does" (seed: Int) 
   }
 }
 
-type Move =
-  | ring
-  | assign(porter: u8, Floor, Floor, Shift)
-  | accept(caller: u8, Floor)
-  | move(booking: u8, Floor)
-  | cancel(booking: u8)
-  | carry(Thing, Floor)
-  | splash(Thing)
-  | lock(Thing)
-  | undo
-  | trace(Thing)
-  | foretell(Thing)
-  | ask(Verb)
-  | noise(Text)
-  | night
-
-fn Move.line(self, hotel: Hotel) -> Text {
-  match self {
-    :ring => "ring"
-    :assign(porter, low, high, shift) => "assign {hotel.porters.get(porter % 14)?.name else "nobody"} {low.name}-{high.name} {shift.name}"
-    :accept(caller, floor) =>
-      "accept {hotel.waiting().get(caller % 4)?.name else "vole"} {floor.name}"
-    :move(booking, floor) =>
-      "move {hotel.stays.get(booking % 4)?.guest.name else "vole"} {floor.name}"
-    :cancel(booking) => "cancel {hotel.stays.get(booking % 4)?.guest.name else "vole"}"
-    :carry(thing, floor) => "carry {thing.name} {floor.name}"
-    :splash(thing) => "splash {thing.name}"
-    :lock(thing) => "lock {thing.name}"
-    :undo => "undo"
-    :trace(thing) => "trace {thing.name}"
-    :foretell(thing) => "foretell {thing.name}"
-    :ask(verb) => verb.name
-    :noise(text) => text
-    :night => "night"
-  }
-}
-
 type Rings = Int where 0 <= it <= 15
 
 test "in any game, the map shows each thing once, on the floor where its trace ends" (
   seed: Int,
   rings: Rings,
-  moves: List<Move>,
+  lines: List<Line>,
 ) {
   var hotel = Hotel.new(seed)
   for _ in 0..rings { _ = hotel.ring() }
-  for move in moves {
-    line = move.line(hotel)
-    lines = answer(edit hotel, line).lines
-    expect lines.all(each => not each.has('\n'))
-    if move is not :noise(_) {
-      expect lines.size > 0 and lines.all(each => each.char_count() < 80)
+  for line in lines {
+    rows = answer(edit hotel, line.text(hotel)).lines
+    expect rows.all(each => not each.has('\n'))
+    if line is not :noise(_) {
+      expect rows.size > 0 and rows.all(each => each.char_count() < 80)
     }
   }
 
@@ -190,59 +153,20 @@ test "in any game, the map shows each thing once, on the floor where its trace e
   }
 }
 
-// Makes a move without going through the desk.
-fn Move.make(self, edit hotel: Hotel) {
-  match self {
-    :ring | :ask(:ring) => _ = hotel.ring()
-    :assign(porter, low, high, shift) => {
-      name = hotel.porters.get(porter % 14)?.name else "nobody"
-      _ = hotel.assign(name, Area.between(low, high), shift)
-    }
-    :accept(caller, floor) => hotel.accept(hotel.waiting().get(caller % 4) else :vole, floor)
-    :move(booking, floor) => hotel.move(hotel.stays.get(booking % 4)?.guest else :vole, floor)
-    :cancel(booking) => _ = hotel.cancel(hotel.stays.get(booking % 4)?.guest else :vole)
-    :carry(thing, floor) => _ = hotel.give_order(thing, :carry_to(floor))
-    :splash(thing) => _ = hotel.give_order(thing, :splash)
-    :lock(thing) => _ = hotel.give_order(thing, :lock)
-    :undo | :ask(:undo) => _ = hotel.undo()
-    :night | :ask(:night) => _ = hotel.pass_night()
-    :ask(_) | :trace(_) | :foretell(_) => {}
-    :noise(text) => _ = answer(edit hotel, text)  // It may happen to spell a command.
-  }
-}
-
 test "a typed line does to the hotel just what it says" (
   seed: Int,
   rings: Rings,
-  moves: List<Move>,
+  lines: List<Line>,
 ) {
   var hotel = Hotel.new(seed)
   for _ in 0..rings { _ = hotel.ring() }
   var expected = copy hotel
-  for move in moves {
-    _ = answer(edit hotel, move.line(hotel))
-    move.make(edit expected) catch _ {}  // A move that's refused has to be refused at the desk too.
-    expect hotel == expected
-  }
-}
+  for line in lines {
+    _ = answer(edit hotel, line.text(hotel))
 
-// Generated moves are mostly refused, so this draws ones that often stand.
-fn likely_move(edit rng: random.Rng, hotel: Hotel) -> Move {
-  thing = draw(edit rng, Thing.all.filter(each => hotel.inventory.state(each).place is not :away))
-  floor = draw(edit rng, Floor.all)
-  room = draw(edit rng, [Floor.first, :second, :third])
-  who = u8(rng.below(4))
-  match rng.below(18) {
-    0 => :ring
-    1..=2 => :assign(who, floor, room, draw(edit rng, Shift.all))
-    3..=5 => :accept(0, room)
-    6..=7 => :move(who, room)
-    8 => :carry(thing, floor)
-    9 => :splash(thing)
-    10 => :lock(thing)
-    11 => draw(edit rng, [Move.foretell(thing), :ask(:foretell), :trace(thing)])
-    12..=13 => :cancel(who)
-    else => :undo
+    // A line that's refused has to be refused at the desk too.
+    line.carry_out(edit expected) catch _ {}
+    expect hotel == expected
   }
 }
 
@@ -265,11 +189,11 @@ test "after an undo, the hotel is as if that line had never been typed" (seed: I
     morning = copy hotel
     var standing = List<Text>()
     for _ in 0..30 {
-      move = likely_move(edit rng, hotel)
-      line = move.line(hotel)
-      if move is not :undo {
-        move.make(edit hotel) catch _ { continue }
-        standing.push(line)
+      line = likely_line(edit rng, hotel)
+      text = line.text(hotel)
+      if line is not :undo {
+        line.carry_out(edit hotel) catch _ { continue }
+        standing.push(text)
         continue
       }
 
@@ -278,7 +202,7 @@ test "after an undo, the hotel is as if that line had never been typed" (seed: I
       var replayed = copy morning
       for kept in standing { _ = answer(edit replayed, kept) }
 
-      expect answers(edit hotel, [line]) == match name {
+      expect answers(edit hotel, [text]) == match name {
         some(words) => "Taken back: {words}.\nOrders left: {replayed.orders_left}.\n"
         none => "There's nothing to take back today.\n"
       }
@@ -303,12 +227,12 @@ test "after a cancellation, the hotel is as if that guest had never been booked"
     morning = copy hotel
     var standing = List<Text>()
     for _ in 0..20 {
-      move = likely_move(edit rng, hotel)
-      if move is :undo { continue }
-      line = move.line(hotel)
-      move.make(edit hotel) catch _ { continue }
-      some(:cancel(guest)) = commands.parse(line) else {
-        standing.push(line)
+      line = likely_line(edit rng, hotel)
+      if line is :undo { continue }
+      text = line.text(hotel)
+      line.carry_out(edit hotel) catch _ { continue }
+      some(:cancel(guest)) = commands.parse(text) else {
+        standing.push(text)
         continue
       }
 
@@ -332,20 +256,20 @@ test "whenever a line changes how many orders are left, its reply gives the new 
   for _ in 0..200 {
     // Orders for the guests' own things are the ones that a cancellation may return.
     own = hotel.stays.first()?.guest.belonging else :cat
-    move = match rng.below(8) {
-      0 => draw(edit rng, [Move.night, :ask(draw(edit rng, Verb.all))])
-      1 => Move.accept(0, :first)
-      2..=4 => draw(edit rng, [Move.carry(own, :attic), :splash(own), :lock(own), :cancel(0)])
-      else => likely_move(edit rng, hotel)
+    line = match rng.below(8) {
+      0 => draw(edit rng, [Line.night, :ask(draw(edit rng, Verb.all))])
+      1 => Line.accept(0, :first)
+      2..=4 => draw(edit rng, [Line.carry(own, :attic), :splash(own), :lock(own), :cancel(0)])
+      else => likely_line(edit rng, hotel)
     }
 
     before = copy hotel
-    reply = answers(edit hotel, [move.line(hotel)])
+    reply = answers(edit hotel, [line.text(hotel)])
     count = "Orders left: {hotel.orders_left}.\n"
     expect hotel.orders_left == before.orders_left or reply.contains(count)
     expect reply.count("Orders left") == reply.count(count)
 
-    :cancel(booking) = move else continue
+    :cancel(booking) = line else continue
     guest = before.stays.get(booking % 4)?.guest else continue
     struck = orders_in_trace(before, guest.belonging) - orders_in_trace(hotel, guest.belonging)
     expect reply
@@ -379,29 +303,29 @@ test "a line that speaks of a shift changes nothing, unless it's an assignment t
 ) {
   var hotel = Hotel.new(seed), rng = random.new(seed)
   for _ in 0..100 {
-    move = if rng.below(4) == 0 {
-      Move.ask(draw(edit rng, Verb.all))
+    line = if rng.below(4) == 0 {
+      Line.ask(draw(edit rng, Verb.all))
     } else {
-      likely_move(edit rng, hotel)
+      likely_line(edit rng, hotel)
     }
 
-    words = speaking_of_a_shift(edit rng, move.line(hotel))
-    line = words.join(" ")
+    words = speaking_of_a_shift(edit rng, line.text(hotel))
+    text = words.join(" ")
     var played = copy hotel, expected = copy hotel
-    reply = answer(edit played, line)
+    reply = answer(edit played, text)
 
     if words[0] != "assign" {
       // It fares like a word that the game has never heard of.
-      other = answer(edit expected, line.replace("shift", "sheep"))
+      other = answer(edit expected, text.replace("shift", "sheep"))
       expect reply.lines == other.lines.map(each => each.replace("sheep", "shift"))
       expect played == hotel and not reply.ends_game
     } else if words.any(word => word is "evening" | "midnight" | "dawn") {
-      expect reply == answer(edit expected, line.replace("shift", "")) and played == expected
+      expect reply == answer(edit expected, text.replace("shift", "")) and played == expected
     } else {
       expect reply.lines == ["Which shift? The shifts are evening, midnight and dawn.", ""]
       expect played == hotel
     }
 
-    move.make(edit hotel) catch _ {}
+    line.carry_out(edit hotel) catch _ {}
   }
 }

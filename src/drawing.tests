@@ -4,8 +4,29 @@ import ./hotel { Hotel }
 import ./house { Area, Floor, Shift }
 import ./orders { Order }
 import ./things { Thing }
+import ./typing { Line }
 
 pub fn draw<T: Copy>(edit rng: random.Rng, choices: [T]) -> T { choices[rng.below(choices.size)] }
+
+// Generated lines are mostly refused, so this draws ones that often stand.
+pub fn likely_line(edit rng: random.Rng, hotel: Hotel) -> Line {
+  thing = draw(edit rng, Thing.all.filter(each => hotel.inventory.state(each).place is not :away))
+  floor = draw(edit rng, Floor.all)
+  room = draw(edit rng, [Floor.first, :second, :third])
+  who = u8(rng.below(4))
+  match rng.below(18) {
+    0 => :ring
+    1..=2 => :assign(who, floor, room, draw(edit rng, Shift.all))
+    3..=5 => :accept(0, room)
+    6..=7 => :move(who, room)
+    8 => :carry(thing, floor)
+    9 => :splash(thing)
+    10 => :lock(thing)
+    11 => draw(edit rng, [Line.foretell(thing), :ask(:foretell), :trace(thing)])
+    12..=13 => :cancel(who)
+    else => :undo
+  }
+}
 
 // Plays a day at random, up to bedtime. At least one order is left over.
 pub fn play_day(edit hotel: Hotel, edit rng: random.Rng) {
