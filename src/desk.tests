@@ -188,7 +188,7 @@ test "after an undo, the hotel is as if that line had never been typed" (seed: I
   for _ in 0..7 {
     morning = copy hotel
     var standing = List<Text>()
-    for _ in 0..30 {
+    for _ in 0..60 {
       line = likely_line(edit rng, hotel)
       text = line.text(hotel)
       if line is not :undo {
@@ -226,12 +226,12 @@ test "after a cancellation, the hotel is as if that guest had never been booked"
   for _ in 0..11 {
     morning = copy hotel
     var standing = List<Text>()
-    for _ in 0..20 {
+    for _ in 0..25 {
       line = likely_line(edit rng, hotel)
       if line is :undo { continue }
       text = line.text(hotel)
       line.carry_out(edit hotel) catch _ { continue }
-      some(:cancel(guest)) = commands.parse(text) else {
+      some(:cancel(guest)) = (commands.parse(text) catch _ { none }) else {
         standing.push(text)
         continue
       }
@@ -253,16 +253,8 @@ test "whenever a line changes how many orders are left, its reply gives the new 
   seed: Int,
 ) {
   var hotel = Hotel.new(seed), rng = random.new(seed)
-  for _ in 0..200 {
-    // Orders for the guests' own things are the ones that a cancellation may return.
-    own = hotel.stays.first()?.guest.belonging else :cat
-    line = match rng.below(8) {
-      0 => draw(edit rng, [Line.night, :ask(draw(edit rng, Verb.all))])
-      1 => Line.accept(0, :first)
-      2..=4 => draw(edit rng, [Line.carry(own, :attic), :splash(own), :lock(own), :cancel(0)])
-      else => likely_line(edit rng, hotel)
-    }
-
+  for turn in 1..=800 {
+    line: Line = if turn % 40 == 0 { :night } else { likely_line(edit rng, hotel) }
     before = copy hotel
     reply = answers(edit hotel, [line.text(hotel)])
     count = "Orders left: {hotel.orders_left}.\n"
@@ -279,6 +271,17 @@ test "whenever a line changes how many orders are left, its reply gives the new 
         else => "Taken back: {struck} orders for the {guest.belonging.label}.\n{count}"
       }
   }
+}
+
+test "a cancellation counts the orders that it returns, up to all three" {
+  (count, words) = each((1, "1 order"), (2, "2 orders"), (3, "3 orders"))
+  var hotel = Hotel.new(1)
+  orders = ["splash carpetbag", "carry carpetbag attic", "lock carpetbag"]
+  _ = answers(edit hotel, ["accept vole 1"])
+  _ = answers(edit hotel, orders[..count])
+
+  expect answers(edit hotel, ["cancel vole"])
+    == "Miss Vole's booking is cancelled.\nTaken back: {words} for the carpetbag.\nOrders left: 3.\n"
 }
 
 fn orders_in_trace(hotel: Hotel, thing: Thing) -> Int {

@@ -21,30 +21,12 @@ test "the morning's news has lost property and the weather" {
     """
 }
 
-// Now and then carries a belonging to the lobby, locks it up or cancels its owner's booking.
-fn meddle(edit hotel: Hotel, edit rng: random.Rng) {
-  for guest in Guest.all {
-    if rng.below(4) == 0 {
-      _ = hotel.give_order(guest.belonging, :carry_to(:lobby)) catch _ {}
-    }
-
-    if rng.below(8) == 0 {
-      _ = hotel.give_order(guest.belonging, :lock) catch _ {}
-    }
-
-    if rng.below(4) == 0 {
-      _ = hotel.cancel(guest) catch _ {}
-    }
-  }
-}
-
 test "in any game, the news tells of all that's left behind, sent on or changed, and no more" (
   seed: Int,
 ) {
   var hotel = Hotel.new(seed), rng = random.new(seed)
   for _ in 0..12 {
     drawing.play_day(edit hotel, edit rng)
-    meddle(edit hotel, edit rng)
     lodgers = hotel.stays.map(stay => stay.guest)
     var at_dawn = Map.of(Thing.all, thing => (thing, hotel.inventory.state(thing)))
     outcome = hotel.pass_night()

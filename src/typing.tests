@@ -25,7 +25,8 @@ pub type Line =
 pub fn Line.text(self, hotel: Hotel) -> Text {
   match self {
     :ring => "ring"
-    :assign(porter, low, high, shift) => "assign {hotel.porters.get(porter % 14)?.name else "nobody"} {low.name}-{high.name} {shift.name}"
+    :assign(porter, low, high, shift) =>
+      "assign {porter_name(hotel, porter)} {low.name}-{high.name} {shift.name}"
     :accept(caller, floor) =>
       "accept {hotel.waiting().get(caller % 4)?.name else "vole"} {floor.name}"
     :move(booking, floor) =>
@@ -47,10 +48,8 @@ pub fn Line.text(self, hotel: Hotel) -> Text {
 pub fn Line.carry_out(self, edit hotel: Hotel) {
   match self {
     :ring | :ask(:ring) => _ = hotel.ring()
-    :assign(porter, low, high, shift) => {
-      name = hotel.porters.get(porter % 14)?.name else "nobody"
-      _ = hotel.assign(name, Area.between(low, high), shift)
-    }
+    :assign(porter, low, high, shift) =>
+      _ = hotel.assign(porter_name(hotel, porter), Area.between(low, high), shift)
     :accept(caller, floor) => hotel.accept(hotel.waiting().get(caller % 4) else :vole, floor)
     :move(booking, floor) => hotel.move(hotel.stays.get(booking % 4)?.guest else :vole, floor)
     :cancel(booking) => _ = hotel.cancel(hotel.stays.get(booking % 4)?.guest else :vole)
@@ -62,4 +61,8 @@ pub fn Line.carry_out(self, edit hotel: Hotel) {
     :ask(_) | :trace(_) | :foretell(_) => {}
     :noise(text) => _ = desk.answer(edit hotel, text)  // It may happen to spell a command.
   }
+}
+
+fn porter_name(hotel: Hotel, number: u8) -> Text {
+  hotel.porters.get(number % (hotel.porters.size + 1))?.name else "nobody"
 }
