@@ -5,12 +5,12 @@ import ./breakfast
 import ./commands { Command, Misread }
 import ./foretelling
 import ./foretelling_page
-import ./hotel { Hotel, Refusal }
+import ./hotel { Hotel }
 import ./manual
 import ./news
 import ./night_log
-import ./orders { Objection }
 import ./page { Page }
+import ./refusals { Refusal }
 import ./replies
 import ./screens
 import ./tracing
@@ -38,7 +38,6 @@ pub fn answer(edit hotel: Hotel, line: Str) -> Reply {
     message = match failure {
       Misread(misread) => replies.misread_message(misread)
       Refusal(refusal) => replies.refusal_message(refusal)
-      Objection(objection) => replies.objection_message(objection)
     }
 
     // A message may quote the player's own words.

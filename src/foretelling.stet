@@ -3,8 +3,8 @@ import ./chores { Night }
 import ./hotel { Hotel }
 import ./house { Floor, Shift, whole_house }
 import ./inventory { Entry, state_after }
-import ./orders { Objection }
 import ./porters { Porter }
+import ./refusals { Refusal }
 import ./rulebook
 import ./things { State, Thing }
 
@@ -38,7 +38,7 @@ pub fn of_thing(hotel: Hotel, thing: Thing) -> Foretelling {
   }
 
   start = hotel.inventory.state(thing)
-  if start.place is :away { fail Objection.not_here(thing) }
+  if start.place is :away { fail Refusal.not_here(thing) }
 
   night = hotel.foretell().night
   chain = night.chores.filter(chore => chore.thing == thing)

@@ -11,21 +11,13 @@ import ./morning
 import ./orders { Order }
 import ./outcome { Outcome }
 import ./porters { Agency, Porter }
+import ./refusals { Refusal }
 import ./rulebook
 import ./things { State, Thing }
 
 part hotel/day, hotel/undo, hotel/night, hotel/proofs
 
 const opening_till = 30
-
-pub type Refusal =
-  | no_such_porter(Text)
-  | not_at_desk(Guest)
-  | not_staying(Guest)
-  | already_there(Guest, Floor)
-  | no_room(Floor)
-  | no_orders_left
-  | nothing_to_undo
 
 pub type Hotel {
   pub readonly day: Day = 1,

@@ -129,8 +129,8 @@ test "guests leave with what's in the lobby or on their floor, and the rest stay
 
 test "there are three orders a day, and a pointless one isn't spent" {
   var hotel = Hotel.new(1)
-  expect hotel.give_order(:fern, :splash) fails orders.Objection.already_done(:fern)
-  expect hotel.give_order(:tuba, :lock) fails orders.Objection.not_here(:tuba)
+  expect hotel.give_order(:fern, :splash) fails Refusal.already_done(:fern)
+  expect hotel.give_order(:tuba, :lock) fails Refusal.not_here(:tuba)
 
   _ = hotel.give_order(:cat, :splash)
   _ = hotel.give_order(:cat, :carry_to(:attic))

@@ -1,13 +1,13 @@
 // The short replies: what's said when a command has been carried out, or a line has been refused.
 import ./commands { Misread }
 import ./guests { Guest }
-import ./hotel { Decision, Hotel, Refusal }
+import ./hotel { Decision, Hotel }
 import ./house { Floor }
 import ./inventory { Entry }
 import ./manual
-import ./orders { Objection }
 import ./page { Page }
 import ./porters { Porter }
+import ./refusals { Refusal }
 import ./screens
 import ./tracing
 
@@ -91,16 +91,11 @@ pub fn refusal_message(refusal: Refusal) -> Text {
     :not_at_desk(guest) => "{guest.title} isn't waiting at the desk. Try: guests"
     :not_staying(guest) => "{guest.title} has no room tonight. Try: guests"
     :already_there(guest, floor) => "{guest.title} is already {floor.location()}."
+    :not_here(thing) => "The {thing.label} isn't in the hotel."
+    :already_done(thing) => "Mrs Plumb looks at the {thing.label}, and then at you. It already is."
     :no_orders_left => "Mrs Plumb has had her orders for today, and has put her feet up."
     :nothing_to_undo => "There's nothing to take back today."
     :no_room(floor) =>
       "There's no free room {floor.location()}. Floors 1, 2 and 3 have two rooms each."
-  }
-}
-
-pub fn objection_message(objection: Objection) -> Text {
-  match objection {
-    :not_here(thing) => "The {thing.label} isn't in the hotel."
-    :already_done(thing) => "Mrs Plumb looks at the {thing.label}, and then at you. It already is."
   }
 }
