@@ -67,7 +67,7 @@ test "the days that are drawn include the awkward ones" {
 
       at_bedtime = copy hotel.inventory
       outcome = hotel.pass_night()
-      sent = outcome.sent_on_to.map(owner => at_bedtime.state(owner.belonging).place)
+      sent = outcome.sent_on.map(entry => at_bedtime.state(entry.thing).place)
       if sent.size > 1 { seen.add("two things sent on") }
       if sent.has(:locked(:lobby)) { seen.add("a locked thing sent on") }
       if outcome.bills.size == 4 { seen.add("every caller booked") }

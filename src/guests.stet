@@ -38,6 +38,13 @@ pub table Guest | title: Str        | story: Str                    | belonging:
   pekoe         | "Aunt Pekoe"      | "who would kill for a cup"    | :teapot          | [:lent(:kettle), :near(:warm), :made(:wet)]
 }
 
+// Returns none for the hotel's own things.
+pub fn owner_of(thing: Thing) -> Guest? {
+  claim every guest: Guest { (result == guest) == (guest.belonging == thing) }
+
+  Guest.all.first_where(guest => guest.belonging == thing)
+}
+
 pub data Stay { guest: Guest, floor: Floor }
 
 pub type Day = Int where it >= 1

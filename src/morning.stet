@@ -1,5 +1,5 @@
 // What happens to things in the morning, once the porters have stopped.
-import ./guests { Guest, Stay }
+import ./guests { Stay }
 import ./house { Floor }
 import ./inventory { Entry, Inventory, adds_no_chores }
 import ./rulebook
@@ -27,43 +27,43 @@ pub fn unlock_cabinets(edit inventory: Inventory, day: Int) {
 }
 
 // A belonging leaves if it's on its owner's floor, or in the lobby, from where it can be posted.
-// Anywhere else, it stays on as lost property. Returns those who had no room, and are sent theirs.
-pub fn see_off(edit inventory: Inventory, stays: [Stay], day: Int) -> List<Guest> {
+// Anywhere else, it stays on as lost property. Returns the journal's entries for those that are
+// sent on to an owner who had no room, in the order that the map lists things.
+pub fn see_off(edit inventory: Inventory, stays: [Stay], day: Int) -> List<Entry> {
   claim adds_no_chores(old inventory.journal, inventory.journal)
   claim rulebook.adds_morning_steps(old inventory.journal, inventory.journal, day)
   claim every thing: Thing {
     inventory.state(thing) == rulebook.after_departures(thing, (old inventory).state(thing), stays)
   }
 
-  claim every guest: Guest {
-    result.count(each => each == guest)
-      == Int(rulebook.is_sent_on(guest, (old inventory).state(guest.belonging), stays))
+  claim every thing: Thing {
+    result.count(entry => entry.thing == thing)
+      == Int(rulebook.is_sent_on(thing, (old inventory).state(thing), stays))
   }
 
-  var sent_on_to = List<Guest>()
-  for at, guest in Guest.all {
-    invariant every thing: Thing {
-      before = (old inventory).state(thing)
-      is_done = any owner: Guest { Int(owner) < at and owner.belonging == thing }
-      inventory.state(thing)
-        == if is_done { rulebook.after_departures(thing, before, stays) } else { before }
+  var sent_on = List<Entry>()
+  for at, thing in Thing.all {
+    invariant every other: Thing {
+      before = (old inventory).state(other)
+      inventory.state(other)
+        == if Int(other) < at { rulebook.after_departures(other, before, stays) } else { before }
     }
 
-    invariant every owner: Guest {
-      sent_on_to.count(each => each == owner) == Int(
-        Int(owner) < at
-          and rulebook.is_sent_on(owner, (old inventory).state(owner.belonging), stays)
-      )
+    invariant every other: Thing {
+      sent_on.count(entry => entry.thing == other)
+        == Int(Int(other) < at and rulebook.is_sent_on(other, (old inventory).state(other), stays))
     }
 
-    state = inventory.state(guest.belonging)
-    if state.place is :on(floor) and (floor is :lobby or stays.has(Stay { guest, floor })) {
-      _ = inventory.record(day, :departure, guest.belonging, State { ..state, place: :away })
-      if not stays.any(stay => stay.guest == guest) { sent_on_to.push(guest) }
+    state = inventory.state(thing)
+    :on(floor) = state.place else continue
+    guest = guests.owner_of(thing) else continue
+    if floor is :lobby or stays.has(Stay { guest, floor }) {
+      entry = inventory.record(day, :departure, thing, State { ..state, place: :away })
+      if not stays.any(stay => stay.guest == guest) { sent_on.push(entry) }
     }
   }
 
-  sent_on_to
+  sent_on
 }
 
 // The roof leaks and the boiler is lit. Elsewhere, things cool down or fall silent.

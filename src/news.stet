@@ -1,4 +1,5 @@
 // Tells the player what has changed in the hotel since the bills were paid.
+import ./guests
 import ./hotel { Hotel }
 import ./outcome { Outcome }
 import ./page { Page }
@@ -15,9 +16,9 @@ pub fn write(edit page: Page, outcome: Outcome, hotel: Hotel) {
     }
   }
 
-  // The map lists things in this order.
-  for owner in outcome.sent_on_to.sorted_by(guest => Int(guest.belonging)) {
-    page.say("The {owner.belonging.label} is sent on to {owner.title} from the lobby.")
+  for entry in outcome.sent_on {
+    owner = guests.owner_of(entry.thing) else panic("only belongings leave")
+    page.say("The {entry.thing.label} is sent on to {owner.title} from the lobby.")
   }
 
   for entry in outcome.weather {

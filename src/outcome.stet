@@ -1,14 +1,13 @@
 // What a night and the morning after it came to.
 import ./bills { Bill }
 import ./chores { Night }
-import ./guests { Guest }
 import ./inventory { Entry }
 import ./porters { Porter }
 
 pub data Outcome {
   night: Night,
   bills: List<Bill>,
-  sent_on_to: List<Guest>,  // Those who had no room, and whose lost property went home.
+  sent_on: List<Entry>,  // The departures of lost property whose owners had no room.
   weather: List<Entry>,
   summoned: Porter?,             // The porter who came because another one struck the bell.
   reviewed_profit: Int? = none,  // The week's profit, if this night ended a week.

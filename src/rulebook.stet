@@ -224,10 +224,11 @@ pub spec fn after_departures(thing: Thing, state: State, stays: [Stay]) -> State
   if is_posted or is_taken { State { ..state, place: :away } } else { state }
 }
 
-// Says whether the news has a line for a guest's belonging, given its state once the cabinets are
-// unlocked.
-pub spec fn is_sent_on(guest: Guest, state: State, stays: [Stay]) -> Bool {
-  state.place == :on(:lobby) and every stay in stays { stay.guest != guest }
+// Says whether the news has a line for a thing, given its state once the cabinets are unlocked.
+pub spec fn is_sent_on(thing: Thing, state: State, stays: [Stay]) -> Bool {
+  state.place == :on(:lobby)
+    and (any guest: Guest { guest.belonging == thing })
+    and every stay in stays { stay.guest.belonging != thing }
 }
 
 pub spec fn has_left(thing: Thing, before: [Entry], after: [Entry]) -> Bool {

@@ -60,15 +60,15 @@ pub fn Hotel.pass_night(edit self) -> Outcome {
     }
   }
 
-  claim every guest: Guest {
-    result.sent_on_to.count(owner => owner == guest) == Int(
-      rulebook.has_left(guest.belonging, at_breakfast, @inventory.journal)
-        and (old @stays).all(stay => stay.guest != guest)
+  claim every thing: Thing {
+    result.sent_on.count(entry => entry.thing == thing) == Int(
+      rulebook.has_left(thing, at_breakfast, @inventory.journal)
+        and (old @stays).all(stay => stay.guest.belonging != thing)
     )
   }
 
-  claim every owner in result.sent_on_to {
-    state_after(at_breakfast, owner.belonging).place is :on(:lobby) | :locked(:lobby)
+  claim every entry in result.sent_on {
+    state_after(at_breakfast, entry.thing).place is :on(:lobby) | :locked(:lobby)
   }
 
   // One porter comes if another struck the desk bell. Nobody else does, and nobody's post changes.
@@ -83,21 +83,14 @@ pub fn Hotel.pass_night(edit self) -> Outcome {
   @orders_left = orders.each_day
   @checkpoints = []
   morning.unlock_cabinets(edit @inventory, @day)
-
-  // The prover needs telling that no two guests share a belonging. Otherwise one guest's could
-  // leave from another's floor, and go unreported.
-  prove every one: Guest {
-    every other: Guest { one == other or one.belonging != other.belonging }
-  }
-
-  sent_on_to = morning.see_off(edit @inventory, @stays, @day)
+  sent_on = morning.see_off(edit @inventory, @stays, @day)
   @stays = []
   weather = morning.apply_weather(edit @inventory, @day)
 
   // One porter answers however often the bell was struck, or the staff would grow exponentially.
   summoned: Porter? = if was_bell_struck(night) { @ring() } else { none }
 
-  var outcome = Outcome { night, bills: paid, sent_on_to, weather, summoned }
+  var outcome = Outcome { night, bills: paid, sent_on, weather, summoned }
   @till += outcome.profit()
   @week_profit += outcome.profit()
   if guide.night_of_week(night.day) == guide.nights_in_week {
