@@ -98,6 +98,23 @@ spec fn are_proper_chores(
 // What happened in one night, and who was there.
 pub data Night { day: Int, porters: List<Porter>, stays: List<Stay>, chores: List<Entry> }
 
+// Returns who did one of a night's chores, and when.
+pub fn porter_and_shift(chore: Entry) -> (Size, Shift) {
+  :chore(id, shift) = chore.cause else panic("a night holds only chores")
+  (id, shift)
+}
+
+// Returns, for each porter, the thing that each of their actions was spent on, in order.
+pub fn Night.actions_by_porter(self) -> List<List<Thing>> {
+  var actions = List.filled(@porters.size, List<Thing>())
+  for chore in @chores {
+    (id, _) = porter_and_shift(chore)
+    actions[id].push(chore.thing)
+  }
+
+  actions
+}
+
 pub fn work_night(edit inventory: Inventory, porters: [Porter], stays: [Stay], day: Int) -> Night {
   claim terminates
   claim result.day == day and result.porters == porters and result.stays == stays

@@ -1,12 +1,10 @@
 // Tells the player what's foretold of tonight's bills, or of one thing.
 import ./breakfast
-import ./chores { Night }
 import ./foretelling { Foretelling }
 import ./night_log
 import ./outcome { Outcome }
 import ./page { Page }
 import ./prose
-import ./things { Thing }
 
 const opening: Str = "Mrs Plumb peers into her teacup."
 
@@ -32,29 +30,18 @@ pub fn write_thing(edit page: Page, foretold: Foretelling) {
 
   page.say("It would end up {foretold.end.condition.name}, {foretold.end.place.location()}.")
 
-  handled = handled_by_each(foretold.night)
+  actions = foretold.night.actions_by_porter()
   for bystander in foretold.bystanders {
     name = foretold.night.porters[bystander.id].name
     reason = match bystander.excuse {
       :other_floors => "{name} doesn't cover that floor."
       :shift_over => "{name}'s shift is over by then."
       :out_of_actions => {
-        spent_on = handled[bystander.id].map(thing => "the {thing.label}")
+        spent_on = Set.of(actions[bystander.id]).map(thing => "the {thing.label}")
         "{name} runs out of actions, spent on {prose.list(spent_on)}."
       }
     }
 
     page.item("  ", reason)
   }
-}
-
-// Returns each porter's things, in the order that they first handle them.
-fn handled_by_each(night: Night) -> List<List<Thing>> {
-  var handled = List.filled(night.porters.size, List<Thing>())
-  for chore in night.chores {
-    :chore(id, _) = chore.cause else panic("a night holds only chores")
-    handled[id].push_unique(chore.thing)
-  }
-
-  handled
 }

@@ -1,12 +1,12 @@
 import random
-import ./chores
+import ./chores { Night }
 import ./drawing
 import ./foretelling
 import ./hotel { Hotel }
 import ./house { Area }
 import ./inventory { Entry }
 import ./reading
-import ./things { State }
+import ./things { State, Thing }
 
 fn foretold_lines(hotel: Hotel, thing: Thing) -> List<Text> {
   var page = Page.new()

@@ -42,7 +42,7 @@ fn margin(label: Str) -> Text { "  {label.pad_end(10)}" }
 
 fn write_step(edit page: Page, night: Night, chain: [Entry], step: Int) {
   entry = chain[step]
-  :chore(id, shift) = entry.cause else panic("a night holds only chores")
+  (id, shift) = chores.porter_and_shift(entry)
   porter = night.porters[id]
   previous = chain.get(step - 1)
 
@@ -91,16 +91,11 @@ fn circle_at_start(chain: [Entry]) -> Circle? {
 
 // Says who ran out of actions and who never used one, since both call for a new assignment.
 fn write_roll_call(edit page: Page, night: Night) {
-  var counts = List.filled(night.porters.size, 0)
-  for entry in night.chores {
-    :chore(id, _) = entry.cause else panic("a night holds only chores")
-    counts[id] += 1
-  }
-
+  actions = night.actions_by_porter()
   for (label, count) in [("Out of actions", chores.actions_each_shift), ("Did nothing", 0)] {
     var names = List<Text>()
     for id, porter in night.porters {
-      if counts[id] == count { names.push(porter.name) }
+      if actions[id].size == count { names.push(porter.name) }
     }
 
     if not names.is_empty() { page.item("{label}: ", "{prose.list(names)}.") }
