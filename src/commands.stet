@@ -57,14 +57,13 @@ pub fn Verb.usage(self) -> Text { "{@name} {@operands}".trim_end() }
 
 // Skips small words and the rest of a full name, so that "accept Miss Vole on the first floor"
 // works too.
-fn without_fillers(verb: Verb, words: [Str]) -> List<Str> {
+fn without_fillers(words: [Str]) -> List<Str> {
   named_things = Thing.all.filter(thing => words.has(thing.name))
   named_guests = Guest.all.filter(guest => words.has(guest.name))
   kept = words.filter(word => {
     is_filler = word is "the" | "to" | "on" | "in" | "at" | "floor" | "floors"
-      or (word == "shift" and verb is :assign)
       or named_things.any(thing => thing.name != word and thing.label.words().has(word))
-      or named_guests.any(guest => guest.title.cut(' ').0.equals_no_case_ascii(word))
+      or named_guests.any(guest => guest.honorific().equals_no_case_ascii(word))
     not is_filler
   })
 
@@ -78,18 +77,12 @@ pub fn parse(line: Str) -> Command? {
   words = lowered.words().list()
   first = try words.first()
   verb = Verb.from_name(first) else fail Misread.unknown_command(first)
-
-  // Otherwise "the third shift" would be read as the third floor.
-  if verb is :assign and words.has("shift") and not Shift.all.any(shift => words.has(shift.name)) {
-    fail Misread.unnamed_shift
-  }
-
-  operands = without_fillers(verb, words[1..])
+  operands = without_fillers(words[1..])
   match (verb, operands[..]) {
     (:look, []) => :look
     (:ring, [] | ["bell"]) => :ring
     (:staff, []) => :staff
-    (:assign, [name, _, ..]) => parse_assignment(name, operands[1..])
+    (:assign, _) => parse_assignment(operands)
     (:guests, []) => :guests
     (:accept, [name, floor]) => :accept(read_guest(name), read_floor(floor))
     (:move, [name, floor]) => :move(read_guest(name), read_floor(floor))
@@ -124,10 +117,22 @@ fn read_guest(word: Str) -> Guest { Guest.from_name(word) else fail Misread.not_
 
 fn read_thing(word: Str) -> Thing { Thing.from_name(word) else fail Misread.not_a_thing(word) }
 
-// The floors and the shift may come in either order.
-fn parse_assignment(name: Str, words: [Str]) -> Command {
+// The word "shift" can be skipped only if a shift is named. Otherwise "the third shift" would be
+// read as the third floor.
+fn without_word_shift(words: [Str]) -> List<Str> {
+  if words.has("shift") and not Shift.all.any(shift => words.has(shift.name)) {
+    fail Misread.unnamed_shift
+  }
+
+  words.filter(word => word != "shift")
+}
+
+// The porter's name comes first, and then the floors and the shift in either order.
+fn parse_assignment(operands: [Str]) -> Command {
+  words = without_word_shift(operands)
+  [name, _, ..] = words else fail Misread.usage(:assign)
   var floors = List<Floor>(), shifts = List<Shift>()
-  for word in words {
+  for word in words[1..] {
     if word == "all" {
       floors.extend([whole_house.low, whole_house.high])
     } else if Shift.from_name(word) is some(shift) {

@@ -17,6 +17,8 @@ expect parse("assign hoist midnight") == :assign("hoist", none, :midnight)
 expect parse("assign hoist") fails :usage(:assign)
 expect parse("assign hoist dawn evening") fails :usage(:assign)
 expect parse("assign hoist 1 2 3") fails :usage(:assign)
+expect parse("assign shift") fails :unnamed_shift
+expect parse("assign dawn shift") fails :usage(:assign)
 expect parse("assign hoist 1-9") fails :not_a_posting("1-9")
 
 test "a guest can be called by their full title" {

@@ -38,6 +38,9 @@ pub table Guest | title: Str        | story: Str                    | belonging:
   pekoe         | "Aunt Pekoe"      | "who would kill for a cup"    | :teapot          | [:lent(:kettle), :near(:warm), :made(:wet)]
 }
 
+// Returns the word before the guest's name, such as "Miss" or "Colonel".
+pub fn Guest.honorific(self) -> Str { @title.cut(' ').0 }
+
 // Returns none for the hotel's own things.
 pub fn owner_of(thing: Thing) -> Guest? {
   claim every guest: Guest { (result == guest) == (guest.belonging == thing) }

@@ -32,7 +32,12 @@ pub fn help(edit page: Page) {
   page.say(postings)
 }
 
-pub const postings: Str = "The floors are cellar, lobby, 1, 2, 3 and attic. A porter can have one, a range such as lobby-2, or all. The shifts are evening, midnight and dawn."
+// The refusals quote these too.
+pub const floors: Str = "The floors are cellar, lobby, 1, 2, 3 and attic."
+pub const shifts: Str = "The shifts are evening, midnight and dawn."
+
+pub const postings: Text =
+  "{floors} A porter can have one, a range such as lobby-2, or all. {shifts}"
 
 pub fn rules(edit page: Page) {
   page.heading("Porters")

@@ -76,10 +76,9 @@ pub fn misread_message(misread: Misread) -> Text {
   match misread {
     :unknown_command(word) => "Nobody here knows how to \"{word}\". Try: help"
     :usage(verb) => "Write it like this: {verb.usage()} ({verb.summary})"
-    :unnamed_shift => "Which shift? The shifts are evening, midnight and dawn."
+    :unnamed_shift => "Which shift? {manual.shifts}"
     :not_a_posting(word) => "\"{word}\" isn't a floor or a shift. {manual.postings}"
-    :not_a_floor(word) =>
-      "\"{word}\" isn't a floor. The floors are cellar, lobby, 1, 2, 3 and attic."
+    :not_a_floor(word) => "\"{word}\" isn't a floor. {manual.floors}"
     :not_a_guest(word) => "You don't know anyone called \"{word}\". Try: guests"
     :not_a_thing(word) => "You can't see any \"{word}\". Try: look"
   }
