@@ -71,18 +71,27 @@ fn without_fillers(words: [Str]) -> List<Str> {
   if kept.is_empty() { words } else { kept }
 }
 
+// The word "shift" can be skipped only if a shift is named. Otherwise "the third shift" would be
+// read as the third floor.
+fn skip_word_shift(edit words: List<Str>) {
+  if not words.has("shift") { return }
+  if not Shift.all.any(shift => words.has(shift.name)) { fail Misread.unnamed_shift }
+  words.retain(word => word != "shift")
+}
+
 // Returns none for a line that has nothing on it.
 pub fn parse(line: Str) -> Command? {
   lowered = line.lower_ascii()
-  words = lowered.words().list()
+  var words = lowered.words().list()
   first = try words.first()
   verb = Verb.from_name(first) else fail Misread.unknown_command(first)
+  if verb is :assign { skip_word_shift(edit words) }
   operands = without_fillers(words[1..])
   match (verb, operands[..]) {
     (:look, []) => :look
     (:ring, [] | ["bell"]) => :ring
     (:staff, []) => :staff
-    (:assign, _) => parse_assignment(operands)
+    (:assign, [name, _, ..]) => parse_assignment(name, operands[1..])
     (:guests, []) => :guests
     (:accept, [name, floor]) => :accept(read_guest(name), read_floor(floor))
     (:move, [name, floor]) => :move(read_guest(name), read_floor(floor))
@@ -117,22 +126,10 @@ fn read_guest(word: Str) -> Guest { Guest.from_name(word) else fail Misread.not_
 
 fn read_thing(word: Str) -> Thing { Thing.from_name(word) else fail Misread.not_a_thing(word) }
 
-// The word "shift" can be skipped only if a shift is named. Otherwise "the third shift" would be
-// read as the third floor.
-fn without_word_shift(words: [Str]) -> List<Str> {
-  if words.has("shift") and not Shift.all.any(shift => words.has(shift.name)) {
-    fail Misread.unnamed_shift
-  }
-
-  words.filter(word => word != "shift")
-}
-
-// The porter's name comes first, and then the floors and the shift in either order.
-fn parse_assignment(operands: [Str]) -> Command {
-  words = without_word_shift(operands)
-  [name, _, ..] = words else fail Misread.usage(:assign)
+// The floors and the shift may come in either order.
+fn parse_assignment(name: Str, words: [Str]) -> Command {
   var floors = List<Floor>(), shifts = List<Shift>()
-  for word in words[1..] {
+  for word in words {
     if word == "all" {
       floors.extend([whole_house.low, whole_house.high])
     } else if Shift.from_name(word) is some(shift) {
