@@ -19,11 +19,30 @@ test "the opening's advice earns a tip" {
   expect answers(edit hotel, ["ring", "accept vole 1", "night"]).contains("Miss Vole is enchanted")
 }
 
-test "the README's advice gives Buffle the last word" {
+test "a later shift gives Buffle the last word" {
   var hotel = Hotel.new(7)
   _ = answers(edit hotel, ["ring", "ring", "ring", "accept vole 1", "accept bluster 2"])
   expect answers(edit hotel, ["assign buffle dawn"]) == "Buffle has the dawn shift: all floors.\n"
   expect answers(edit hotel, ["night"]).contains("+9  my helmet shiny")
+}
+
+const readme: [u8] = embed "../README.md"
+
+test "the README's first day runs as shown, in order" {
+  text = readme.utf8() else panic("README.md should be UTF-8")
+  (_, some(rest)) = text.cut_text("### A first day\n") else panic("the example has moved")
+  example = rest.cut_text("\n#").0.lines().filter_map(line => line.strip_prefix("    "))
+  expect example.size > 0
+
+  var hotel = Hotel.new(7), unread = List<Text>()
+  for line in example {
+    if line.strip_prefix("> ") is some(typed) {
+      unread = answer(edit hotel, typed).lines
+    } else {
+      at = unread.find(line) else panic("the reply doesn't go on to say: {line}")
+      unread = unread.split_off(at + 1)
+    }
+  }
 }
 
 test "help lists every command, and the rules give the limits" {

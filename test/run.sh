@@ -2,7 +2,7 @@
 # Plays the built program, $PROGRAM. It runs in an empty folder.
 set -e
 
-# This is the README's first day.
+# A short first day.
 printf '%s\n' ring ring ring 'accept vole 1' 'accept bluster 2' night quit > moves
 "$PROGRAM" --seed 7 < moves > out
 grep -q 'That sets off Drizzle, who waters it.' out
